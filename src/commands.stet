@@ -1,0 +1,14 @@
+// The requests that change the cooler.
+import ./cooler { Cooler }
+import ./protocol { Command }
+import ./queries
+
+// Returns the reply.
+pub fn run(edit cooler: Cooler, command: Command) -> Text {
+  match command {
+    :wait(minutes) => {
+      cooler.run(minutes * 60)
+      queries.run(cooler, :status)
+    }
+  }
+}

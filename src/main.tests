@@ -1,0 +1,69 @@
+// These tests run the real main on a simulated network and clock.
+import tasks
+import server/scenarios { checkpoint, send_sigterm, write_bytes }
+
+with scenarios
+
+fn with_server(scenario: fn()) {
+  scenarios.run(main, settings: ["--listen", "127.0.0.1:8090"], scenario)
+}
+
+// Sends a request on the named connection, which stays open, and returns the reply.
+fn send(connection: Str, request: Str) -> Text {
+  write_bytes(connection, "{request}\n", 1s).bytes().utf8_lossy().trim_end()
+}
+
+// The value of `name=value` in a reply.
+fn field(reply: Str, name: Str) -> Text {
+  for word in reply.words() {
+    if word.strip_prefix("{name}=") is some(value) { return value }
+  }
+
+  panic("the reply has no {name}: {reply}")
+}
+
+test "clients share one cooler" {
+  with_server(() => {
+    expect field(send("a", "STATUS"), "time") == "0:00:00"
+    after_waiting = send("a", "WAIT 90")
+    expect field(after_waiting, "time") == "1:30:00"
+    expect send("b", "STATUS") == after_waiting
+  })
+}
+
+test "clients that wait at once each move the clock" {
+  with_server(() => {
+    replies = simulate(only: [], () => tasks.map_index(3, i => send("client-{i}", "WAIT 1")))
+    expect replies.map(reply => field(reply, "time")).sorted() == ["0:01:00", "0:02:00", "0:03:00"]
+  })
+}
+
+test "a wrong argument or a blank line leaves the connection open" {
+  with_server(() => {
+    expect send("a", "WAIT 0") == "ERR usage WAIT minutes (1 to 1440)"
+    expect field(send("a", "\r\nSTATUS\r"), "time") == "0:00:00"
+  })
+}
+
+test "a line that isn't a command closes the connection, and the lines after it aren't run" {
+  with_server(() => {
+    reply = write_bytes("stranger", "HELLO\nWAIT 5\n", 1s)
+    expect reply.bytes().starts_with("ERR unknown")
+    expect reply.is_closed()
+    expect field(send("a", "STATUS"), "time") == "0:00:00"
+  })
+}
+
+test "a line that's too long is refused" {
+  with_server(() => { expect send("a", "STATUS".pad_end(257)) == "ERR too_long" })
+}
+
+test "a shutdown doesn't wait for an idle client" {
+  with_server(() => {
+    expect send("a", "STATUS").starts_with("OK")
+    since = checkpoint()
+    send_sigterm()
+    expect since.exit_codes() == [0]
+    expect checkpoint().at - since.at < 1_000
+  })
+}

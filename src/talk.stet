@@ -1,0 +1,52 @@
+// Handles one connection: it reads each line, parses it, and sends the reply.
+import net
+import shared_state
+import server/listener
+import ./commands
+import ./protocol { Request }
+import ./queries
+import ./state { Shared }
+
+const max_line_size = 256
+
+// A person may be typing, so a connection can be idle for longer than usual.
+pub const options: listener.Options = listener.Options {
+  idle_timeout: 15m,
+  request_read_timeout: 60s,
+  shutdown_timeout: 4s,
+}
+
+pub fn handle_connection(edit connection: listener.Connection) {
+  loop {
+    connection.mark_idle()  // A shutdown doesn't wait for a connection that is between requests.
+    line = connection.read_line(max_line_size)
+    if line.trim().is_empty() { continue }
+
+    reply = respond(protocol.parse(line)) catch e {
+      match e {
+        // The client may be speaking another protocol, so its later lines mustn't run as commands.
+        :unknown => return connection.send("ERR unknown\n")
+        :usage(verb) => "ERR usage {verb.usage}"
+      }
+    }
+
+    connection.send("{reply}\n")
+  }
+}
+
+fn respond(request: Request) -> Text {
+  match request {
+    :query(query) => shared_state.read(Shared, cooler => queries.run(cooler, query))
+    :command(command) =>
+      shared_state.change(Shared, (cooler, _) => commands.run(edit cooler, command))
+  }
+}
+
+// The listener calls this whenever a connection ends, unless handle_connection returned normally.
+pub fn send_goodbye(socket: net.Conn, reason: listener.EndReason) {
+  match reason {
+    :full => _ = Net.write(socket, "ERR busy\n")
+    :too_long => _ = Net.write(socket, "ERR too_long\n")
+    :draining | :idle | :stopped(_) | :closed | :aborted => {}
+  }
+}
