@@ -1,7 +1,7 @@
 // The whole cooler, moved on one second at a time.
 import ./room { Room }
 
-pub type Cooler { pub readonly seconds: Int = 0, pub readonly room: Room = Room.new() }
+pub type Cooler { pub readonly seconds: Int = 0, pub room: Room = Room.new() }
 
 pub fn Cooler.new() -> Cooler { Cooler {} }
 

@@ -38,6 +38,23 @@ test "clients that wait at once each move the clock" {
   })
 }
 
+test "the door opens and closes" {
+  with_server(() => {
+    expect send("a", "DOOR OPEN") == "OK"
+    expect field(send("a", "STATUS"), "door") == "open"
+    expect send("a", "DOOR CLOSE") == "OK"
+    expect field(send("a", "STATUS"), "door") == "closed"
+  })
+}
+
+test "when two clients want the last of the shelf space at once, one gets it" {
+  with_server(() => {
+    replies = simulate(only: [], () => tasks.map_index(2, i => send("client-{i}", "STOCK 1500 70")))
+    expect replies.sorted() == ["ERR no_space", "OK"]
+    expect field(send("a", "STATUS"), "food") == "70.0"
+  })
+}
+
 test "a wrong argument or a blank line leaves the connection open" {
   with_server(() => {
     expect send("a", "WAIT 0") == "ERR usage WAIT minutes (1 to 1440)"

@@ -1,4 +1,5 @@
 // Parses a line into a request. Upper and lower case are the same.
+import ./room { Pounds, StockTemperature }
 
 pub type WaitMinutes = Int where 1 <= it <= 1_440
 
@@ -6,11 +7,13 @@ pub type Request = query(Query) | command(Command)
 
 pub type Query = status
 
-pub type Command = wait(WaitMinutes)
+pub type Command = wait(WaitMinutes) | door(is_open: Bool) | stock(Pounds, StockTemperature)
 
 pub table Verb | usage: Str {
   status       | "STATUS"
   wait         | "WAIT minutes (1 to 1440)"
+  door         | "DOOR OPEN|CLOSE"
+  stock        | "STOCK pounds (1 to 2000) degrees (33 to 165)"
 }
 
 pub type ParseError = unknown | usage(Verb)
@@ -26,6 +29,11 @@ fn parse_arguments(verb: Verb, arguments: [Str]) -> Request? {
   match (verb, arguments) {
     (:status, []) => :query(:status)
     (:wait, [minutes]) => :command(:wait(try WaitMinutes.of(try minutes.to_int())))
+    (:door, ["open"]) => :command(:door(true))
+    (:door, ["close"]) => :command(:door(false))
+    (:stock, [pounds, degrees]) => :command(
+      :stock(try Pounds.of(try pounds.to_int()), try StockTemperature.of(try degrees.to_int()))
+    )
     else => none
   }
 }

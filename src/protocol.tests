@@ -14,6 +14,12 @@ test "a wait is from a minute to a day" {
   expect parse("WAIT {arguments}") fails :usage(:wait)
 }
 
+test "stock has a weight and a temperature, each in its range" {
+  expect parse("STOCK 1 33") == :command(:stock(1, 33))
+  expect parse("STOCK 2000 165") == :command(:stock(2_000, 165))
+  expect parse("STOCK {each("", "5", "0 70", "2001 70", "5 32", "5 166")}") fails :usage(:stock)
+}
+
 test "no line makes the parser panic" (line: List<u8>) {
   _ = parse(line) catch _ { return }
 }

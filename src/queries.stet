@@ -15,6 +15,7 @@ fn status(cooler: Cooler) -> List<Text> {
     "time={clock(cooler.seconds)}",
     "box={reading(cooler.room.air)}",
     "food={reading(cooler.room.warmest_food())}",
+    "door={if cooler.room.is_door_open { "open" } else { "closed" }}",
   ]
 }
 

@@ -1,25 +1,65 @@
-// The cold room: its air and shelves, and the food in it.
+// The cold room: its air and shelves, its door, and the food in it.
 import ./units { step_hours }
 
 const kitchen_temperature = 80.0
 
 const box_heat_capacity = 200.0  // BTU/°F, for the air, the shelves and the walls' inner skin
-const wall_conductance = 60.0    // BTU/h/°F
+const wall_conductance = 45.0    // BTU/h/°F
+const air_specific_heat = 0.24   // BTU/lb/°F
+
+// Pounds of kitchen air that get in each hour. The first includes the staff's quick visits.
+const air_through_shut_door = 60.0
+const air_through_open_door = 700.0
 
 const stored_pounds = 1_500.0
 const food_specific_heat = 0.9  // BTU/lb/°F
 const food_conductance = 0.3    // BTU/h/°F between a pound of food and the air
 
-pub type Room { pub readonly air: F64 = 38.0, stored_food: F64 = 36.5 }
+const max_deliveries = 20
+const max_delivered_pounds = 2_000
+
+pub type Pounds = Int where 1 <= it <= max_delivered_pounds
+pub type StockTemperature = Int where 33 <= it <= 165
+
+// A delivery has its own temperature, so that the cold food around it can't hide how warm it is.
+data Delivery { pounds: Pounds, temperature: F64 }
+
+pub data NoSpace {}
+
+pub type Room {
+  pub readonly air: F64 = 38.0,
+  pub is_door_open: Bool = false,
+  stored_food: F64 = 36.5,
+  deliveries: List<Delivery> = [],
+}
 
 pub fn Room.new() -> Room { Room {} }
 
-pub fn Room.warmest_food(self) -> F64 { @stored_food }
+pub fn Room.warmest_food(self) -> F64 {
+  var warmest = @stored_food
+  for delivery in @deliveries { warmest = max(warmest, delivery.temperature) }
+  warmest
+}
+
+pub fn Room.add_stock(edit self, pounds: Pounds, temperature: StockTemperature) fails NoSpace {
+  total_pounds = @deliveries.sum(delivery => delivery.pounds) + pounds
+  if @deliveries.size >= max_deliveries or total_pounds > max_delivered_pounds { fail NoSpace {} }
+  @deliveries.push(Delivery { pounds, temperature: F64(temperature) })
+}
 
 pub fn Room.step(edit self) {
-  from_food = exchange_with_air(edit @stored_food, stored_pounds, @air)
-  from_kitchen = wall_conductance * (kitchen_temperature - @air)
-  @air += (from_food + from_kitchen) * step_hours / box_heat_capacity
+  var heat = exchange_with_air(edit @stored_food, stored_pounds, @air)
+  for edit delivery in @deliveries {
+    heat += exchange_with_air(edit delivery.temperature, F64(delivery.pounds), @air)
+  }
+
+  kitchen_air = if @is_door_open { air_through_open_door } else { air_through_shut_door }
+  heat += (wall_conductance + kitchen_air * air_specific_heat) * (kitchen_temperature - @air)
+  @air += heat * step_hours / box_heat_capacity
+
+  // Once a delivery is as cold as the stored food, it replaces what the kitchen has used.
+  stored_food = @stored_food
+  @deliveries.retain(delivery => (delivery.temperature - stored_food).abs() > 0.05)
 }
 
 // Moves the food's temperature toward the air's, and returns the heat that the air gains.

@@ -6,3 +6,31 @@ test "with no cooling, the food follows the air up to the kitchen's temperature"
   for _ in 0..10 * 24 * 3_600 { room.step() }
   expect 79.9 < room.warmest_food() < room.air <= 80.0
 }
+
+test "an open door warms the box faster" {
+  var shut = Room.new(), open = Room.new()
+  open.is_door_open = true
+  for _ in 0..600 {
+    shut.step()
+    open.step()
+  }
+
+  expect open.air > shut.air + 4.0
+}
+
+test "a small warm delivery isn't hidden by the cold food around it" {
+  var room = Room.new()
+  room.add_stock(1, 70)
+  for _ in 0..600 { room.step() }
+  expect room.warmest_food() > 65.0
+}
+
+test "the shelves take 2,000 pounds or 20 deliveries, and clear once those have settled" {
+  var room = Room.new()
+  (count, pounds): (Int, Pounds) = each((2, 1_000), (20, 1))
+  for _ in 0..count { room.add_stock(pounds, 70) }
+  expect room.add_stock(1, 70) fails NoSpace {}
+
+  for _ in 0..24 * 3_600 { room.step() }
+  room.add_stock(2_000, 70)
+}
