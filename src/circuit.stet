@@ -1,0 +1,81 @@
+// The refrigerant circuit: compressor, condenser, expansion valve and the inside of the coil.
+//
+// The valve feeds liquid to the coil, the coil boils it, and the compressor pumps the vapor away.
+// Every gauge reading follows from the balance of those three flows.
+import ./r404a { atmosphere, saturation_pressure }
+import ./signals { Outputs }
+import ./units { step_hours }
+
+pub const condenser_air = 85.0
+
+const displacement = 2.3    // lb/h pumped for each psi of suction pressure
+const motor_losses = 700.0  // BTU/h
+const heat_per_amp = 630.0  // BTU/h, at 230 V and a power factor of 0.8
+const valve_size = 28.0     // lb/h when it's wide open, for each root of a psi across it
+
+const boiling_conductance = 3_000.0  // BTU/h/°F, if the whole coil is wet
+const liquid_in_full_coil = 1.5      // lb
+const suction_heat_capacity = 2.0    // BTU/°F
+
+const condenser_heat_capacity = 15.0      // BTU/°F
+const condenser_conductance = 580.0       // BTU/h/°F
+const still_condenser_conductance = 70.0  // The same, with its fan stopped.
+
+const probe_seconds = 10.0     // How far the suction line's probe lags.
+const settling_seconds = 90.0  // How long the suction pressure takes to settle after a stop.
+
+pub type Circuit {
+  evaporating: F64 = 38.0,
+  condensing: F64 = condenser_air,
+  wet_share: F64 = 0.6,  // How much of the coil holds liquid. The rest superheats the vapor.
+  pub readonly superheat: F64 = 0.0,
+  pub readonly compressor_amps: F64 = 0.0,
+}
+
+pub fn Circuit.new() -> Circuit { Circuit {} }
+
+pub fn Circuit.suction_gauge(self) -> F64 { saturation_pressure(@evaporating) - atmosphere }
+pub fn Circuit.head_gauge(self) -> F64 { saturation_pressure(@condensing) - atmosphere }
+pub fn Circuit.suction_line(self) -> F64 { @evaporating + @superheat }
+pub fn Circuit.liquid_line(self) -> F64 { @condensing - @subcooling() }
+
+// The liquid can only get part of the way down to the temperature of the condenser's air.
+fn Circuit.subcooling(self) -> F64 { min(11.0, 0.55 * (@condensing - condenser_air)) }
+
+// Returns the heat that's drawn from the coil. `coil_outlet` is the temperature of its last, dry
+// passes, which is the warmest that the vapor can get.
+pub fn Circuit.step(edit self, outputs: Outputs, coil: F64, coil_outlet: F64) -> F64 {
+  suction = saturation_pressure(@evaporating)
+  head = saturation_pressure(@condensing)
+  heat_per_pound = 50.0 - 0.4 * (@liquid_line() - 95.0)
+
+  fed = F64(outputs.valve) / 1_000.0 * valve_size * (head - suction).sqrt()
+  boiling_heat = boiling_conductance * @wet_share * (coil - @evaporating)
+  pumped = if outputs.compressor { pumping_rate(suction, head) } else { 0.0 }
+  pumped_heat = pumped * heat_per_pound
+  work = if outputs.compressor { motor_losses + 14.0 * pumped * (head / suction).ln() } else { 0.0 }
+  @compressor_amps = work / heat_per_amp
+
+  // Liquid that overfills the coil floods back to the compressor.
+  liquid_gain = (fed - boiling_heat / heat_per_pound) * step_hours
+  @wet_share = min(@wet_share + liquid_gain / liquid_in_full_coil, 1.0)
+
+  @evaporating += (boiling_heat - pumped_heat) * step_hours / suction_heat_capacity
+  if not outputs.compressor { @evaporating += (coil - @evaporating) / settling_seconds }
+
+  conductance = if outputs.compressor { condenser_conductance } else { still_condenser_conductance }
+  rejected_heat = conductance * (@condensing - condenser_air)
+  @condensing += (pumped_heat + work - rejected_heat) * step_hours / condenser_heat_capacity
+
+  // Vapor passes through the compressor's valves whenever the suction side is the higher.
+  @condensing = max(@condensing, @evaporating)
+
+  superheat = max(coil_outlet - @evaporating, 0.0) * (1.0 - (5.0 * (@wet_share - 1.0)).exp())
+  @superheat += (superheat - @superheat) / probe_seconds
+  boiling_heat
+}
+
+// Pounds an hour. The higher the compression ratio, the more gas stays behind in the cylinder.
+fn pumping_rate(suction: F64, head: F64) -> F64 {
+  displacement * suction * max(1.0 - 0.04 * (head / suction - 1.0), 0.0)
+}
