@@ -11,11 +11,11 @@ pub fn run(edit cooler: Cooler, command: Command) -> Text {
       queries.run(cooler, :status)
     }
     :door(is_open) => {
-      cooler.room.is_door_open = is_open
+      cooler.plant.room.is_door_open = is_open
       "OK"
     }
     :stock(pounds, temperature) => {
-      cooler.room.add_stock(pounds, temperature) catch _ { return "ERR no_space" }
+      cooler.plant.room.add_stock(pounds, temperature) catch _ { return "ERR no_space" }
       "OK"
     }
   }

@@ -1,7 +1,8 @@
 // The whole cooler, moved on one second at a time.
-import ./room { Room }
+import ./plant { Plant }
+import ./signals { Outputs }
 
-pub type Cooler { pub readonly seconds: Int = 0, pub room: Room = Room.new() }
+pub type Cooler { pub readonly seconds: Int = 0, pub plant: Plant = Plant.new() }
 
 pub fn Cooler.new() -> Cooler { Cooler {} }
 
@@ -10,6 +11,6 @@ pub fn Cooler.run(edit self, seconds: Size) {
 }
 
 fn Cooler.step(edit self) {
-  @room.step()
+  @plant.step(Outputs {})
   @seconds += 1
 }

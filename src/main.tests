@@ -38,6 +38,15 @@ test "clients that wait at once each move the clock" {
   })
 }
 
+test "at rest, the gauges show the pressures for the box's and the condenser's air" {
+  with_server(() => {
+    gauges = send("a", "GAUGES")
+    expect field(gauges, "suction") == "82.7" and field(gauges, "evaporating") == "38.0"
+    expect field(gauges, "head") == "188.7" and field(gauges, "condensing") == "85.0"
+    expect field(gauges, "superheat") == "0.0" and field(gauges, "subcooling") == "0.0"
+  })
+}
+
 test "the door opens and closes" {
   with_server(() => {
     expect send("a", "DOOR OPEN") == "OK"

@@ -5,12 +5,13 @@ pub type WaitMinutes = Int where 1 <= it <= 1_440
 
 pub type Request = query(Query) | command(Command)
 
-pub type Query = status
+pub type Query = status | gauges
 
 pub type Command = wait(WaitMinutes) | door(is_open: Bool) | stock(Pounds, StockTemperature)
 
 pub table Verb | usage: Str {
   status       | "STATUS"
+  gauges       | "GAUGES"
   wait         | "WAIT minutes (1 to 1440)"
   door         | "DOOR OPEN|CLOSE"
   stock        | "STOCK pounds (1 to 2000) degrees (33 to 165)"
@@ -28,6 +29,7 @@ pub fn parse(line: [u8]) -> Request fails ParseError {
 fn parse_arguments(verb: Verb, arguments: [Str]) -> Request? {
   match (verb, arguments) {
     (:status, []) => :query(:status)
+    (:gauges, []) => :query(:gauges)
     (:wait, [minutes]) => :command(:wait(try WaitMinutes.of(try minutes.to_int())))
     (:door, ["open"]) => :command(:door(true))
     (:door, ["close"]) => :command(:door(false))

@@ -1,11 +1,15 @@
 // The cold room: its air and shelves, its door, and the food in it.
+import ./air { Drawn, saturation_humidity }
 import ./units { step_hours }
 
 const kitchen_temperature = 80.0
+const kitchen_humidity = 0.011
 
 const box_heat_capacity = 200.0  // BTU/°F, for the air, the shelves and the walls' inner skin
 const wall_conductance = 45.0    // BTU/h/°F
-const air_specific_heat = 0.24   // BTU/lb/°F
+
+// The walls and the boxes hold water too, as much as this many pounds of air would.
+const moisture_capacity = 300.0
 
 // Pounds of kitchen air that get in each hour. The first includes the staff's quick visits.
 const air_through_shut_door = 60.0
@@ -28,6 +32,7 @@ pub data NoSpace {}
 
 pub type Room {
   pub readonly air: F64 = 38.0,
+  pub readonly humidity: F64 = 0.0038,
   pub is_door_open: Bool = false,
   stored_food: F64 = 36.5,
   deliveries: List<Delivery> = [],
@@ -47,15 +52,19 @@ pub fn Room.add_stock(edit self, pounds: Pounds, temperature: StockTemperature) 
   @deliveries.push(Delivery { pounds, temperature: F64(temperature) })
 }
 
-pub fn Room.step(edit self) {
-  var heat = exchange_with_air(edit @stored_food, stored_pounds, @air)
+pub fn Room.step(edit self, drawn: Drawn) {
+  var heat = exchange_with_air(edit @stored_food, stored_pounds, @air) - drawn.heat
   for edit delivery in @deliveries {
     heat += exchange_with_air(edit delivery.temperature, F64(delivery.pounds), @air)
   }
 
   kitchen_air = if @is_door_open { air_through_open_door } else { air_through_shut_door }
-  heat += (wall_conductance + kitchen_air * air_specific_heat) * (kitchen_temperature - @air)
+  heat += (wall_conductance + kitchen_air * air.specific_heat) * (kitchen_temperature - @air)
   @air += heat * step_hours / box_heat_capacity
+
+  // Water that the air can't hold ends up on the floor.
+  water = kitchen_air * (kitchen_humidity - @humidity) - drawn.water
+  @humidity = min(@humidity + water * step_hours / moisture_capacity, saturation_humidity(@air))
 
   // Once a delivery is as cold as the stored food, it replaces what the kitchen has used.
   stored_food = @stored_food

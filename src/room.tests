@@ -1,27 +1,28 @@
 test "with no cooling, the food follows the air up to the kitchen's temperature" {
   var room = Room.new()
-  for _ in 0..3_600 { room.step() }
+  for _ in 0..3_600 { room.step(Drawn {}) }
   expect 36.5 < room.warmest_food() < room.air < 50.0
 
-  for _ in 0..10 * 24 * 3_600 { room.step() }
+  for _ in 0..10 * 24 * 3_600 { room.step(Drawn {}) }
   expect 79.9 < room.warmest_food() < room.air <= 80.0
 }
 
-test "an open door warms the box faster" {
+test "an open door lets in heat and moisture" {
   var shut = Room.new(), open = Room.new()
   open.is_door_open = true
   for _ in 0..600 {
-    shut.step()
-    open.step()
+    shut.step(Drawn {})
+    open.step(Drawn {})
   }
 
   expect open.air > shut.air + 4.0
+  expect open.humidity > shut.humidity
 }
 
 test "a small warm delivery isn't hidden by the cold food around it" {
   var room = Room.new()
   room.add_stock(1, 70)
-  for _ in 0..600 { room.step() }
+  for _ in 0..600 { room.step(Drawn {}) }
   expect room.warmest_food() > 65.0
 }
 
@@ -31,6 +32,6 @@ test "the shelves take 2,000 pounds or 20 deliveries, and clear once those have 
   for _ in 0..count { room.add_stock(pounds, 70) }
   expect room.add_stock(1, 70) fails NoSpace {}
 
-  for _ in 0..24 * 3_600 { room.step() }
+  for _ in 0..24 * 3_600 { room.step(Drawn {}) }
   room.add_stock(2_000, 70)
 }

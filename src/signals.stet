@@ -1,4 +1,6 @@
 // The wires between the controller and the equipment.
+import ./r404a
+import ./units { Reading, reading }
 
 pub type Opening = Int where 0 <= it <= 1_000  // The expansion valve's position, in thousandths.
 
@@ -7,4 +9,30 @@ pub data Outputs {
   fans: Bool = false,
   heater: Bool = false,
   valve: Opening = 0,
+}
+
+// All that can be known of the equipment from outside.
+pub data Sensors {
+  box: Reading,  // Temperatures are in °F.
+  food: Reading,
+  coil: Reading,
+  supply_air: Reading,
+  condenser_air: Reading,
+  suction_line: Reading,
+  liquid_line: Reading,
+  suction: Reading,  // Pressures are in psig.
+  head: Reading,
+  compressor_amps: Reading,
+  evaporator_amps: Reading,
+  is_door_open: Bool,
+}
+
+// These are worked out as a mechanic would, from a gauge, the chart and a clamp thermometer.
+pub fn Sensors.evaporating(self) -> Reading { saturation_at(@suction) }
+pub fn Sensors.condensing(self) -> Reading { saturation_at(@head) }
+pub fn Sensors.superheat(self) -> Reading { @suction_line - @evaporating() }
+pub fn Sensors.subcooling(self) -> Reading { @condensing() - @liquid_line }
+
+fn saturation_at(gauge: Reading) -> Reading {
+  reading(r404a.saturation_temperature(F64(gauge) + r404a.atmosphere))
 }

@@ -1,0 +1,36 @@
+// Everything physical. It takes the controller's outputs, and shows itself only through sensors.
+import ./circuit { Circuit }
+import ./coil { Coil }
+import ./room { Room }
+import ./signals { Outputs, Sensors }
+import ./units { reading }
+
+pub type Plant {
+  pub room: Room = Room.new(),
+  pub readonly coil: Coil = Coil.new(),
+  circuit: Circuit = Circuit.new(),
+}
+
+pub fn Plant.new() -> Plant { Plant {} }
+
+pub fn Plant.step(edit self, outputs: Outputs) {
+  boiling_heat = @circuit.step(outputs, @coil.temperature, @coil.outlet(@room.air))
+  @room.step(@coil.step(outputs, boiling_heat, @room.air, @room.humidity))
+}
+
+pub fn Plant.sensors(self) -> Sensors {
+  Sensors {
+    box: reading(@room.air),
+    food: reading(@room.warmest_food()),
+    coil: reading(@coil.temperature),
+    supply_air: reading(@coil.supply_air(@room.air)),
+    condenser_air: reading(circuit.condenser_air),
+    suction_line: reading(@circuit.suction_line()),
+    liquid_line: reading(@circuit.liquid_line()),
+    suction: reading(@circuit.suction_gauge()),
+    head: reading(@circuit.head_gauge()),
+    compressor_amps: reading(@circuit.compressor_amps),
+    evaporator_amps: reading(@coil.amps),
+    is_door_open: @room.is_door_open,
+  }
+}
