@@ -9,7 +9,7 @@ const heat_of_melting = 144.0       // BTU/lb
 const ice_specific_heat = 0.5       // BTU/lb/°F
 
 const metal_heat_capacity = 12.0  // BTU/°F
-const fin_conductance = 900.0     // BTU/h/°F, at full airflow
+const fin_conductance = 800.0     // BTU/h/°F, at full airflow
 const still_airflow = 0.05        // The share of full airflow that moves without the fans.
 const half_blocking_frost = 18.0  // The pounds of frost that halve the airflow.
 

@@ -1,8 +1,12 @@
 // The whole cooler, moved on one second at a time.
+import ./controller { Controller }
 import ./plant { Plant }
-import ./signals { Outputs }
 
-pub type Cooler { pub readonly seconds: Int = 0, pub plant: Plant = Plant.new() }
+pub type Cooler {
+  pub readonly seconds: Int = 0,
+  pub plant: Plant = Plant.new(),
+  pub readonly controller: Controller = Controller.new(),
+}
 
 pub fn Cooler.new() -> Cooler { Cooler {} }
 
@@ -11,6 +15,7 @@ pub fn Cooler.run(edit self, seconds: Size) {
 }
 
 fn Cooler.step(edit self) {
-  @plant.step(Outputs {})
+  @controller.step(@plant.sensors())
+  @plant.step(@controller.outputs)
   @seconds += 1
 }

@@ -1,8 +1,9 @@
 // The requests that only look, and the words of their replies.
+import ./controller { Controller }
 import ./cooler { Cooler }
 import ./protocol { Query }
 import ./signals { Sensors }
-import ./units { reading }
+import ./units { Reading, reading }
 
 // Returns the reply.
 pub fn run(cooler: Cooler, query: Query) -> Text {
@@ -14,14 +15,24 @@ pub fn run(cooler: Cooler, query: Query) -> Text {
 
 fn status(cooler: Cooler) -> List<Text> {
   sensors = cooler.plant.sensors()
+  outputs = cooler.controller.outputs
   [
     "time={clock(cooler.seconds)}",
+    "mode={mode(cooler.controller)}",
     "box={sensors.box}",
     "food={sensors.food}",
     "coil={sensors.coil}",
     "frost={reading(cooler.plant.coil.frost)}",
     "door={if sensors.is_door_open { "open" } else { "closed" }}",
+    "compressor={on_or_off(outputs.compressor)}",
+    "fans={on_or_off(outputs.fans)}",
+    "valve={Reading.units(outputs.valve)}",
   ]
+}
+
+fn mode(controller: Controller) -> Str {
+  if controller.outputs.compressor { return "cooling" }
+  if controller.wants_cooling { "resting" } else { "idle" }
 }
 
 fn gauges(sensors: Sensors) -> List<Text> {
@@ -43,6 +54,10 @@ fn gauges(sensors: Sensors) -> List<Text> {
 }
 
 fn fields(pairs: [Text]) -> Text { "OK {pairs.join(" ")}" }
+
+fn on_or_off(is_on: Bool) -> Str {
+  if is_on { "on" } else { "off" }
+}
 
 // Hours, minutes and seconds. The hours go on past 24.
 fn clock(seconds: Int) -> Text {

@@ -6,7 +6,7 @@ const kitchen_temperature = 80.0
 const kitchen_humidity = 0.011
 
 const box_heat_capacity = 200.0  // BTU/°F, for the air, the shelves and the walls' inner skin
-const wall_conductance = 45.0    // BTU/h/°F
+const wall_conductance = 60.0    // BTU/h/°F
 
 // The walls and the boxes hold water too, as much as this many pounds of air would.
 const moisture_capacity = 300.0

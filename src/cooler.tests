@@ -1,0 +1,47 @@
+// These tests run the controller against the simulated plant.
+
+const minute = 60
+const hour = 3_600
+
+// Runs until the compressor has been on for this long.
+fn Cooler.run_into_cycle(edit self, seconds: Int) {
+  var on_seconds = 0
+  for _ in 0..6 * hour {
+    @step()
+    on_seconds = if @controller.outputs.compressor { on_seconds + 1 } else { 0 }
+    if on_seconds == seconds { return }
+  }
+
+  panic("the compressor never ran that long")
+}
+
+test "a healthy cooler holds its food at 36 to 37 °F, with a few starts an hour" {
+  var cooler = Cooler.new(), starts = 0
+  for _ in 0..6 * hour {
+    was_running = cooler.controller.outputs.compressor
+    cooler.step()
+    if cooler.controller.outputs.compressor and not was_running { starts += 1 }
+    expect 36.0 <= cooler.plant.sensors().food <= 37.0
+  }
+
+  expect 2 * 6 <= starts <= 4 * 6
+  expect 1.0 < cooler.plant.coil.frost < 5.0
+}
+
+test "the valve settles the superheat near its target, and the gauges look normal" {
+  var cooler = Cooler.new()
+  cooler.run(hour)
+  cooler.run_into_cycle(5 * minute)
+  sensors = cooler.plant.sensors()
+  expect 7.0 <= sensors.superheat() <= 9.0
+  expect 8.0 <= sensors.subcooling() <= 12.0
+  expect 55.0 <= sensors.suction <= 65.0
+  expect 235.0 <= sensors.head <= 265.0
+}
+
+test "warm stock is cooled" {
+  var cooler = Cooler.new()
+  cooler.plant.room.add_stock(300, 70)
+  cooler.run(12 * hour)
+  expect cooler.plant.sensors().food < 39.0
+}

@@ -1,0 +1,17 @@
+import ./signals { Sensors }
+
+// A healthy unit in the middle of a run.
+pub const running = Sensors {
+  box: 38.0,
+  food: 36.5,
+  coil: 28.0,
+  supply_air: 32.0,
+  condenser_air: 85.0,
+  suction_line: 32.0,
+  liquid_line: 94.0,
+  suction: 61.0,
+  head: 250.0,
+  compressor_amps: 5.5,
+  evaporator_amps: 0.9,
+  is_door_open: false,
+}
