@@ -18,5 +18,9 @@ pub fn run(edit cooler: Cooler, command: Command) -> Text {
       cooler.plant.room.add_stock(pounds, temperature) catch _ { return "ERR no_space" }
       "OK"
     }
+    :defrost => {
+      cooler.controller.request_defrost() catch _ { return "ERR defrosting" }
+      "OK"
+    }
   }
 }

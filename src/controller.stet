@@ -1,6 +1,7 @@
 // Decides, once a second and from the sensors alone, what runs.
 //
 // The claims spell out their numbers, so that a slip in a constant can't change them too.
+import ./defrost { AlreadyDefrosting, Defrost, Defroster }
 import ./signals { Outputs, Sensors }
 import ./units { Reading }
 import ./valve { Valve }
@@ -8,6 +9,7 @@ import ./valve { Valve }
 const cut_in: Reading = 38.0
 const cut_out: Reading = 35.0
 const min_rest_seconds = 300
+const cold_coil: Reading = 30.0
 
 pub type Controller {
   pub readonly outputs: Outputs = Outputs {},
@@ -15,33 +17,74 @@ pub type Controller {
 
   // How long the compressor has been stopped. A new one has rested.
   pub readonly rest_seconds: Int = min_rest_seconds,
+
+  // After a defrost, the fans would blow the coil's heat and water over the food.
+  pub readonly are_fans_held: Bool = false,
+  pub readonly defroster: Defroster = Defroster.new(),
   valve: Valve = Valve.new(),
 }
+  // **Interlock.** The heater and the compressor never run together.
+  claim not (@outputs.heater and @outputs.compressor)
+
   // No refrigerant is fed to a compressor that isn't pumping it away.
   claim @outputs.compressor or @outputs.valve == 0
 
+  claim @outputs.heater == (@defroster.phase is :heating)
+  claim if @outputs.heater { @are_fans_held }
+  claim if @are_fans_held { not @outputs.fans }
+
 pub fn Controller.new() -> Controller { Controller {} }
 
-pub fn Controller.step(edit self, sensors: Sensors) {
+pub fn Controller.request_defrost(edit self) fails AlreadyDefrosting {
+  // Asking switches nothing, and resets no timer.
+  claim identical(self, Controller { ..old self, defroster: @defroster })
+  claim @defroster.heater_seconds == old @defroster.heater_seconds
+
+  @defroster.request()
+}
+
+// Returns the defrost that has just ended, if there is one.
+pub fn Controller.step(edit self, sensors: Sensors) -> Defrost? {
   // **Rest.** The compressor only starts after five minutes at rest.
   claim @rest_seconds == if @outputs.compressor { 0 } else { old @rest_seconds + 1 }
   claim if @outputs.compressor and not old @outputs.compressor { old @rest_seconds >= 300 }
 
   // It does run when the box is warm and nothing forbids it, and it doesn't freeze the food.
-  claim if sensors.box >= 38.0 and (old @outputs.compressor or old @rest_seconds >= 300) {
-    @outputs.compressor
-  }
-
+  spec may_run = old @outputs.compressor or old @rest_seconds >= 300
+  claim if sensors.box >= 38.0 and may_run and @defroster.phase is :waiting { @outputs.compressor }
   claim if sensors.box <= 35.0 { not @outputs.compressor }
 
+  // **Defrost's end.** The heater stays on until the coil is at 50 °F, or for 30 minutes.
+  claim @defroster.heater_seconds
+    == if @outputs.heater { old @defroster.heater_seconds + 1 } else { 0 }
+  claim if old @outputs.heater {
+    @outputs.heater == (sensors.coil < 50.0 and old @defroster.heater_seconds < 1_800)
+  }
+
+  // **Fan delay.** Fans that were held start when the running coil is down to 30 °F, and no sooner.
+  claim if old @are_fans_held {
+    @outputs.fans == (@outputs.compressor and sensors.coil <= 30.0)
+      and @are_fans_held == not @outputs.fans
+  }
+
+  ended = @defroster.step(sensors.coil, @outputs.compressor)
+  heater = @defroster.phase is :heating
+
   @wants_cooling = if @wants_cooling { sensors.box > cut_out } else { sensors.box >= cut_in }
-  compressor = @wants_cooling and (@outputs.compressor or @rest_seconds >= min_rest_seconds)
+  has_rested = @outputs.compressor or @rest_seconds >= min_rest_seconds
+  compressor = @wants_cooling and has_rested and @defroster.phase is :waiting
   @rest_seconds = if compressor { 0 } else { @rest_seconds + 1 }
   if not compressor { @valve = Valve.new() }
 
+  if heater { @are_fans_held = true }
+  if compressor and sensors.coil <= cold_coil { @are_fans_held = false }
+
   @outputs = Outputs {
     compressor,
-    fans: compressor,
+    fans: compressor and not @are_fans_held,
+    heater,
     valve: if compressor { @valve.step(sensors.superheat()) } else { 0 },
   }
+
+  ended
 }

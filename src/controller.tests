@@ -1,7 +1,7 @@
 import ./helpers { running }
 
 fn Controller.run(edit self, seconds: Int, sensors: Sensors) {
-  for _ in 0..seconds { @step(sensors) }
+  for _ in 0..seconds { _ = @step(sensors) }
 }
 
 test "the thermostat starts the compressor at 38 °F, and stops it at 35 °F" {
@@ -29,4 +29,60 @@ test "however warm the box gets, the compressor rests for five minutes" {
 
   controller.run(1, running)
   expect controller.outputs.compressor
+}
+
+fn defrosting() -> Controller {
+  var controller = Controller.new()
+  controller.run(60, running)
+  controller.request_defrost()
+  controller.run(1, running)
+  expect controller.outputs == Outputs { heater: true }
+  controller
+}
+
+test "a defrost ends when the coil reaches 50 °F" {
+  var controller = defrosting()
+  controller.run(599, Sensors { ..running, coil: 49.9 })
+  expect controller.step(Sensors { ..running, coil: 50.0 })
+    == Defrost { trigger: :mechanic, seconds: 600, ending: :temperature }
+}
+
+test "a defrost that can't warm the coil ends after 30 minutes, however often it's asked for" {
+  var controller = defrosting()
+  for _ in 1..1_800 {
+    expect controller.request_defrost() fails AlreadyDefrosting {}
+    expect controller.step(running) is none
+  }
+
+  expect controller.step(running)
+    == Defrost { trigger: :mechanic, seconds: 1_800, ending: :time_limit }
+}
+
+test "after a defrost the coil drips for two minutes, and the fans wait until it's cold" {
+  var controller = defrosting()
+  controller.run(600, running)
+  controller.run(120, Sensors { ..running, coil: 50.0 })
+  expect controller.outputs == Outputs {}
+
+  controller.run(3_600, Sensors { ..running, coil: 30.1 })
+  expect controller.outputs.compressor and not controller.outputs.fans
+
+  controller.run(1, Sensors { ..running, coil: 30.0 })
+  expect controller.outputs.fans
+}
+
+test "a very short defrost doesn't cut the compressor's rest short" {
+  var controller = defrosting()
+  controller.run(299, Sensors { ..running, coil: 60.0 })
+  expect not controller.outputs.compressor
+}
+
+test "the first defrost comes after six hours of running, and idle time doesn't count" {
+  var controller = Controller.new()
+  controller.run(24 * 3_600, Sensors { ..running, box: 36.0 })
+  controller.run(6 * 3_600, running)
+  expect controller.outputs.compressor
+
+  controller.run(1, running)
+  expect controller.outputs.heater
 }

@@ -1,11 +1,17 @@
 // The whole cooler, moved on one second at a time.
 import ./controller { Controller }
+import ./defrost { Defrost }
 import ./plant { Plant }
+
+const max_logged_defrosts = 20
+
+pub data LoggedDefrost { ended_at: Int, defrost: Defrost }
 
 pub type Cooler {
   pub readonly seconds: Int = 0,
   pub plant: Plant = Plant.new(),
-  pub readonly controller: Controller = Controller.new(),
+  pub controller: Controller = Controller.new(),
+  pub readonly defrosts: List<LoggedDefrost> = [],  // the latest ones, oldest first
 }
 
 pub fn Cooler.new() -> Cooler { Cooler {} }
@@ -15,7 +21,12 @@ pub fn Cooler.run(edit self, seconds: Size) {
 }
 
 fn Cooler.step(edit self) {
-  @controller.step(@plant.sensors())
+  if @controller.step(@plant.sensors()) is some(defrost) { @log_defrost(defrost) }
   @plant.step(@controller.outputs)
   @seconds += 1
+}
+
+fn Cooler.log_defrost(edit self, defrost: Defrost) {
+  if @defrosts.size == max_logged_defrosts { _ = @defrosts.remove(0) }
+  @defrosts.push(LoggedDefrost { ended_at: @seconds, defrost })
 }

@@ -45,3 +45,20 @@ test "warm stock is cooled" {
   cooler.run(12 * hour)
   expect cooler.plant.sensors().food < 39.0
 }
+
+test "a scheduled defrost clears the frost" {
+  var cooler = Cooler.new()
+  while cooler.defrosts.is_empty() { cooler.step() }
+  expect cooler.defrosts[0].defrost is Defrost { trigger: :schedule, ending: :temperature, .. }
+  expect cooler.plant.coil.frost == 0.0
+}
+
+test "the log keeps the latest twenty defrosts" {
+  var cooler = Cooler.new()
+  for _ in 0..22 {
+    cooler.controller.request_defrost()
+    cooler.run(hour)
+  }
+
+  expect cooler.defrosts.map(logged => logged.ended_at / hour) == List.filled_by(20, i => i + 2)
+}

@@ -64,6 +64,24 @@ test "when two clients want the last of the shelf space at once, one gets it" {
   })
 }
 
+test "a defrost goes through its modes, and is logged" {
+  with_server(() => {
+    expect send("a", "DEFROSTS") == "OK 0"
+    expect field(send("a", "WAIT 5"), "mode") == "cooling"
+    expect send("a", "DEFROST") == "OK"
+    expect field(send("a", "WAIT 1"), "heater") == "on"
+    expect send("b", "DEFROST") == "ERR defrosting"
+
+    var modes = List.filled_by(8, _ => field(send("a", "WAIT 1"), "mode"))
+    modes.dedup()
+    expect modes == ["defrosting", "dripping", "fan_delay", "cooling"]
+
+    log = send("a", "DEFROSTS")
+    expect log.starts_with("OK 1\n")
+    expect field(log, "started_by") == "mechanic" and field(log, "ended_by") == "temperature"
+  })
+}
+
 test "a wrong argument or a blank line leaves the connection open" {
   with_server(() => {
     expect send("a", "WAIT 0") == "ERR usage WAIT minutes (1 to 1440)"

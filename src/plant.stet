@@ -14,6 +14,8 @@ pub type Plant {
 pub fn Plant.new() -> Plant { Plant {} }
 
 pub fn Plant.step(edit self, outputs: Outputs) {
+  proved require not (outputs.heater and outputs.compressor)
+
   boiling_heat = @circuit.step(outputs, @coil.temperature, @coil.outlet(@room.air))
   @room.step(@coil.step(outputs, boiling_heat, @room.air, @room.humidity))
 }

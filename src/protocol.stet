@@ -5,16 +5,22 @@ pub type WaitMinutes = Int where 1 <= it <= 1_440
 
 pub type Request = query(Query) | command(Command)
 
-pub type Query = status | gauges
+pub type Query = status | gauges | defrosts
 
-pub type Command = wait(WaitMinutes) | door(is_open: Bool) | stock(Pounds, StockTemperature)
+pub type Command =
+  | wait(WaitMinutes)
+  | door(is_open: Bool)
+  | stock(Pounds, StockTemperature)
+  | defrost
 
 pub table Verb | usage: Str {
   status       | "STATUS"
   gauges       | "GAUGES"
+  defrosts     | "DEFROSTS"
   wait         | "WAIT minutes (1 to 1440)"
   door         | "DOOR OPEN|CLOSE"
   stock        | "STOCK pounds (1 to 2000) degrees (33 to 165)"
+  defrost      | "DEFROST"
 }
 
 pub type ParseError = unknown | usage(Verb)
@@ -30,12 +36,14 @@ fn parse_arguments(verb: Verb, arguments: [Str]) -> Request? {
   match (verb, arguments) {
     (:status, []) => :query(:status)
     (:gauges, []) => :query(:gauges)
+    (:defrosts, []) => :query(:defrosts)
     (:wait, [minutes]) => :command(:wait(try WaitMinutes.of(try minutes.to_int())))
     (:door, ["open"]) => :command(:door(true))
     (:door, ["close"]) => :command(:door(false))
     (:stock, [pounds, degrees]) => :command(
       :stock(try Pounds.of(try pounds.to_int()), try StockTemperature.of(try degrees.to_int()))
     )
+    (:defrost, []) => :command(:defrost)
     else => none
   }
 }

@@ -1,6 +1,6 @@
 // The requests that only look, and the words of their replies.
 import ./controller { Controller }
-import ./cooler { Cooler }
+import ./cooler { Cooler, LoggedDefrost }
 import ./protocol { Query }
 import ./signals { Sensors }
 import ./units { Reading, reading }
@@ -10,6 +10,7 @@ pub fn run(cooler: Cooler, query: Query) -> Text {
   match query {
     :status => fields(status(cooler))
     :gauges => fields(gauges(cooler.plant.sensors()))
+    :defrosts => listing(cooler.defrosts.map(defrost_line))
   }
 }
 
@@ -26,13 +27,21 @@ fn status(cooler: Cooler) -> List<Text> {
     "door={if sensors.is_door_open { "open" } else { "closed" }}",
     "compressor={on_or_off(outputs.compressor)}",
     "fans={on_or_off(outputs.fans)}",
+    "heater={on_or_off(outputs.heater)}",
     "valve={Reading.units(outputs.valve)}",
+    "defrost_in={clock(cooler.controller.defroster.due_in())}",
   ]
 }
 
 fn mode(controller: Controller) -> Str {
-  if controller.outputs.compressor { return "cooling" }
-  if controller.wants_cooling { "resting" } else { "idle" }
+  match controller.defroster.phase {
+    :heating => "defrosting"
+    :dripping => "dripping"
+    :waiting if controller.outputs.fans => "cooling"
+    :waiting if controller.outputs.compressor => "fan_delay"
+    :waiting if controller.wants_cooling => "resting"
+    :waiting => "idle"
+  }
 }
 
 fn gauges(sensors: Sensors) -> List<Text> {
@@ -51,6 +60,23 @@ fn gauges(sensors: Sensors) -> List<Text> {
     "compressor_amps={sensors.compressor_amps}",
     "evaporator_amps={sensors.evaporator_amps}",
   ]
+}
+
+fn defrost_line(logged: LoggedDefrost) -> Text {
+  defrost = logged.defrost
+  [
+    "ended={clock(logged.ended_at)}",
+    "started_by={defrost.trigger.name}",
+    "took={clock(defrost.seconds)}",
+    "ended_by={defrost.ending.name}",
+  ].join(" ")
+}
+
+// The count comes first, so that a client knows how many more lines to read.
+fn listing(lines: [Text]) -> Text {
+  var reply = "OK {lines.size}"
+  for line in lines { reply.add("\n{line}") }
+  reply
 }
 
 fn fields(pairs: [Text]) -> Text { "OK {pairs.join(" ")}" }
