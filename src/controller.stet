@@ -1,7 +1,8 @@
 // Decides, once a second and from the sensors alone, what runs.
 //
 // The claims spell out their numbers, so that a slip in a constant can't change them too.
-import ./defrost { AlreadyDefrosting, Defrost, Defroster }
+import ./defrost { AlreadyDefrosting, Defroster }
+import ./schedule { Defrost }
 import ./signals { Outputs, Sensors }
 import ./units { Reading }
 import ./valve { Valve }

@@ -77,10 +77,10 @@ test "a very short defrost doesn't cut the compressor's rest short" {
   expect not controller.outputs.compressor
 }
 
-test "the first defrost comes after six hours of running, and idle time doesn't count" {
+test "the first defrost comes after four hours of running, and idle time doesn't count" {
   var controller = Controller.new()
   controller.run(24 * 3_600, Sensors { ..running, box: 36.0 })
-  controller.run(6 * 3_600, running)
+  controller.run(4 * 3_600, running)
   expect controller.outputs.compressor
 
   controller.run(1, running)

@@ -1,11 +1,11 @@
 // The whole cooler, moved on one second at a time.
 import ./controller { Controller }
-import ./defrost { Defrost }
 import ./plant { Plant }
+import ./schedule { Defrost, Interval }
 
 const max_logged_defrosts = 20
 
-pub data LoggedDefrost { ended_at: Int, defrost: Defrost }
+pub data LoggedDefrost { ended_at: Int, defrost: Defrost, next_interval: Interval }
 
 pub type Cooler {
   pub readonly seconds: Int = 0,
@@ -28,5 +28,9 @@ fn Cooler.step(edit self) {
 
 fn Cooler.log_defrost(edit self, defrost: Defrost) {
   if @defrosts.size == max_logged_defrosts { _ = @defrosts.remove(0) }
-  @defrosts.push(LoggedDefrost { ended_at: @seconds, defrost })
+  @defrosts.push(LoggedDefrost {
+    ended_at: @seconds,
+    defrost,
+    next_interval: @controller.defroster.interval,
+  })
 }

@@ -2,6 +2,7 @@
 
 const minute = 60
 const hour = 3_600
+const day = 24 * hour
 
 // Runs until the compressor has been on for this long.
 fn Cooler.run_into_cycle(edit self, seconds: Int) {
@@ -61,4 +62,26 @@ test "the log keeps the latest twenty defrosts" {
   }
 
   expect cooler.defrosts.map(logged => logged.ended_at / hour) == List.filled_by(20, i => i + 2)
+}
+
+test "the interval settles where a defrost takes fifteen minutes" {
+  var cooler = Cooler.new()
+  cooler.run(8 * day)
+  latest = cooler.defrosts.last() else panic("there was no defrost")
+  expect 14 * minute < latest.defrost.seconds < 16 * minute
+  expect 7 * hour < latest.next_interval < 9 * hour
+}
+
+test "a door that's opened often brings the defrosts closer together" {
+  var busy = Cooler.new()
+  busy.run(4 * day)
+  quiet_interval = busy.controller.defroster.interval
+  for _ in 0..3 * 48 {
+    busy.plant.room.is_door_open = true
+    busy.run(3 * minute)
+    busy.plant.room.is_door_open = false
+    busy.run(27 * minute)
+  }
+
+  expect busy.controller.defroster.interval < quiet_interval - 2 * hour
 }

@@ -1,17 +1,12 @@
 // Times a defrost: the heater, and then a pause for the water to drip off.
+import ./schedule { Defrost, Ending, Interval, Trigger }
 import ./units { Reading }
 
 const end_temperature: Reading = 50.0
 const max_heater_seconds = 1_800
 const drip_seconds = 120
-const interval = 6 * 3_600
 
 pub type Phase = waiting | heating | dripping
-pub type Trigger = schedule | mechanic
-pub type Ending = temperature | time_limit
-
-// A defrost that has ended.
-pub data Defrost { trigger: Trigger, seconds: Int, ending: Ending }
 
 pub data AlreadyDefrosting {}
 
@@ -23,6 +18,7 @@ pub type Defroster {
 
   // The compressor's running time since the last defrost, which is when frost gathers.
   pub readonly run_seconds: Int = 0,
+  pub readonly interval: Interval = schedule.first_interval,
 }
   claim if @phase is :heating { 1 <= @heater_seconds <= 1_800 } else { @heater_seconds == 0 }
 
@@ -30,7 +26,7 @@ pub fn Defroster.new() -> Defroster { Defroster {} }
 
 // The running time that's left before the next defrost.
 pub fn Defroster.due_in(self) -> Int {
-  if @trigger is :mechanic { 0 } else { interval - @run_seconds }
+  if @trigger is :mechanic { 0 } else { @interval - @run_seconds }
 }
 
 // Makes a defrost due now. It can't be used to stretch one that has begun.
@@ -41,6 +37,14 @@ pub fn Defroster.request(edit self) fails AlreadyDefrosting {
 
 // Returns the defrost whose heater has just been switched off, if there is one.
 pub fn Defroster.step(edit self, coil: Reading, has_compressor_run: Bool) -> Defrost? {
+  // Every defrost is learned from, by the time that it really took, and nothing else is.
+  claim (result is not none) == (old @phase is :heating and @phase is not :heating)
+  claim match result {
+    some(defrost) => defrost.seconds == old @heater_seconds
+      and @interval == schedule.next_interval(old @interval, defrost)
+    none => @interval == old @interval
+  }
+
   match @phase {
     :waiting => {
       if has_compressor_run { @run_seconds += 1 }
@@ -65,6 +69,7 @@ pub fn Defroster.step(edit self, coil: Reading, has_compressor_run: Bool) -> Def
 
 fn Defroster.finish(edit self, ending: Ending) -> Defrost {
   defrost = Defrost { trigger: @trigger, seconds: @heater_seconds, ending }
+  @interval = schedule.next_interval(@interval, defrost)
   @phase = :dripping
   @drip_seconds_left = drip_seconds
   @heater_seconds = 0

@@ -69,6 +69,7 @@ fn defrost_line(logged: LoggedDefrost) -> Text {
     "started_by={defrost.trigger.name}",
     "took={clock(defrost.seconds)}",
     "ended_by={defrost.ending.name}",
+    "next_after={clock(logged.next_interval)}",
   ].join(" ")
 }
 
