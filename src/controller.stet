@@ -12,9 +12,18 @@ const cut_out: Reading = 35.0
 const min_rest_seconds = 300
 const cold_coil: Reading = 30.0
 
+const high_trip: Reading = 425.0
+const high_reset: Reading = 300.0
+const low_trip: Reading = 5.0
+const low_reset: Reading = 30.0
+
+// A pressure switch that has opened. Each one resets by itself.
+pub type Cutout = high_pressure | low_pressure
+
 pub type Controller {
   pub readonly outputs: Outputs = Outputs {},
   pub readonly wants_cooling: Bool = false,
+  pub readonly cutout: Cutout? = none,
 
   // How long the compressor has been stopped. A new one has rested.
   pub readonly rest_seconds: Int = min_rest_seconds,
@@ -50,9 +59,16 @@ pub fn Controller.step(edit self, sensors: Sensors) -> Defrost? {
   claim @rest_seconds == if @outputs.compressor { 0 } else { old @rest_seconds + 1 }
   claim if @outputs.compressor and not old @outputs.compressor { old @rest_seconds >= 300 }
 
+  // It never runs at a pressure that would damage it.
+  claim if @outputs.compressor { sensors.head < 425.0 and sensors.suction > 5.0 }
+
   // It does run when the box is warm and nothing forbids it, and it doesn't freeze the food.
   spec may_run = old @outputs.compressor or old @rest_seconds >= 300
-  claim if sensors.box >= 38.0 and may_run and @defroster.phase is :waiting { @outputs.compressor }
+  spec is_safe = sensors.head <= 300.0 and sensors.suction >= 30.0
+  claim if sensors.box >= 38.0 and may_run and is_safe and @defroster.phase is :waiting {
+    @outputs.compressor
+  }
+
   claim if sensors.box <= 35.0 { not @outputs.compressor }
 
   // **Defrost's end.** The heater stays on until the coil is at 50 °F, or for 30 minutes.
@@ -72,8 +88,9 @@ pub fn Controller.step(edit self, sensors: Sensors) -> Defrost? {
   heater = @defroster.phase is :heating
 
   @wants_cooling = if @wants_cooling { sensors.box > cut_out } else { sensors.box >= cut_in }
+  @cutout = next_cutout(@cutout, sensors)
   has_rested = @outputs.compressor or @rest_seconds >= min_rest_seconds
-  compressor = @wants_cooling and has_rested and @defroster.phase is :waiting
+  compressor = @wants_cooling and has_rested and @cutout is none and @defroster.phase is :waiting
   @rest_seconds = if compressor { 0 } else { @rest_seconds + 1 }
   if not compressor { @valve = Valve.new() }
 
@@ -88,4 +105,13 @@ pub fn Controller.step(edit self, sensors: Sensors) -> Defrost? {
   }
 
   ended
+}
+
+fn next_cutout(cutout: Cutout?, sensors: Sensors) -> Cutout? {
+  if sensors.head >= high_trip { return :high_pressure }
+  if sensors.suction <= low_trip { return :low_pressure }
+  match try cutout {
+    :high_pressure => if sensors.head > high_reset { cutout } else { none }
+    :low_pressure => if sensors.suction < low_reset { cutout } else { none }
+  }
 }

@@ -31,6 +31,31 @@ test "however warm the box gets, the compressor rests for five minutes" {
   expect controller.outputs.compressor
 }
 
+test "a pressure switch stops the compressor until the pressure has come well back" {
+  (tripping, not_yet, reset) = each(
+    (
+      Sensors { ..running, head: 425.0 },
+      Sensors { ..running, head: 300.1 },
+      Sensors { ..running, head: 300.0 },
+    ),
+    (
+      Sensors { ..running, suction: 5.0 },
+      Sensors { ..running, suction: 29.9 },
+      Sensors { ..running, suction: 30.0 },
+    ),
+  )
+  var controller = Controller.new()
+  controller.run(60, not_yet)
+  expect controller.outputs.compressor
+
+  controller.run(1, tripping)
+  controller.run(3_600, not_yet)
+  expect controller.rest_seconds == 3_601
+
+  controller.run(1, reset)
+  expect controller.outputs.compressor
+}
+
 fn defrosting() -> Controller {
   var controller = Controller.new()
   controller.run(60, running)

@@ -39,6 +39,7 @@ fn mode(controller: Controller) -> Str {
     :dripping => "dripping"
     :waiting if controller.outputs.fans => "cooling"
     :waiting if controller.outputs.compressor => "fan_delay"
+    :waiting if controller.cutout is some(cutout) => cutout.name
     :waiting if controller.wants_cooling => "resting"
     :waiting => "idle"
   }
