@@ -4,7 +4,7 @@ import ./signals { Opening }
 fn run_with_valve(valve: Opening) -> (Circuit, F64) {
   var circuit = Circuit.new(), cooling = 0.0
   for _ in 0..1_800 {
-    cooling = circuit.step(Outputs { compressor: true, valve }, 28.0, 36.0)
+    cooling = circuit.step(Outputs { compressor: true, valve }, Faults.new(), 28.0, 36.0)
   }
 
   (circuit, cooling)
@@ -30,7 +30,7 @@ test "a flooded coil has no superheat" {
 
 test "after a stop, each gauge settles at the pressure for the temperature around it" {
   var circuit = run_with_valve(each(0, 405)).0
-  for _ in 0..3 * 3_600 { _ = circuit.step(Outputs {}, 36.0, 36.0) }
+  for _ in 0..3 * 3_600 { _ = circuit.step(Outputs {}, Faults.new(), 36.0, 36.0) }
   expect (circuit.evaporating - 36.0).abs() < 0.1
   expect (circuit.condensing - condenser_air).abs() < 0.1
   expect circuit.compressor_amps == 0.0

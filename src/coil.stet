@@ -1,5 +1,6 @@
 // The outside of the evaporator coil: its metal, its fans, its heater and the frost on it.
 import ./air { Drawn, saturation_humidity }
+import ./faults { Faults }
 import ./signals { Outputs }
 import ./units { step_hours }
 
@@ -12,6 +13,7 @@ const metal_heat_capacity = 12.0  // BTU/°F
 const fin_conductance = 800.0     // BTU/h/°F, at full airflow
 const still_airflow = 0.05        // The share of full airflow that moves without the fans.
 const half_blocking_frost = 18.0  // The pounds of frost that halve the airflow.
+const max_frost = 60.0            // The pounds that fill the space between the fins.
 
 const fan_amps = 0.9
 const heater_amps = 6.5
@@ -37,23 +39,25 @@ pub fn Coil.supply_air(self, box_air: F64) -> F64 {
 pub fn Coil.step(
   edit self,
   outputs: Outputs,
+  faults: Faults,
   boiling_heat: F64,
   box_air: F64,
   box_humidity: F64,
 ) -> Drawn {
-  fan_draw = if outputs.fans { fan_amps } else { 0.0 }
-  heater_draw = if outputs.heater { heater_amps } else { 0.0 }
+  are_fans_turning = outputs.fans and not faults.has(:dead_evaporator_fan)
+  fan_draw = if are_fans_turning { fan_amps } else { 0.0 }
+  heater_draw = if outputs.heater and not faults.has(:dead_heater) { heater_amps } else { 0.0 }
   @amps = fan_draw + heater_draw
 
   open_share = 1.0 / (1.0 + (@frost / half_blocking_frost).powi(2))
-  @airflow = open_share * (if outputs.fans { 1.0 } else { still_airflow })
+  @airflow = open_share * (if are_fans_turning { 1.0 } else { still_airflow })
   conductance = fin_conductance * @airflow
   from_air = conductance * (box_air - @temperature)
 
-  // Water that lands on a coil above freezing runs down the drain.
+  // Water that lands on a coil above freezing, or on one that is solid ice, runs down the drain.
   excess_humidity = max(box_humidity - saturation_humidity(@temperature), 0.0)
   water = conductance / air.specific_heat * excess_humidity
-  frozen = if @temperature < freezing { water } else { 0.0 }
+  frozen = if @temperature < freezing and @frost < max_frost { water } else { 0.0 }
   @frost += frozen * step_hours
 
   from_water = water * heat_of_condensing + frozen * heat_of_melting

@@ -22,5 +22,13 @@ pub fn run(edit cooler: Cooler, command: Command) -> Text {
       cooler.controller.request_defrost() catch _ { return "ERR defrosting" }
       "OK"
     }
+    :plant(fault) => {
+      cooler.plant.faults.plant(fault)
+      "OK"
+    }
+    :repair(fault) => {
+      cooler.plant.faults.repair(fault)
+      "OK"
+    }
   }
 }

@@ -2,6 +2,7 @@
 import ./controller { Controller }
 import ./plant { Plant }
 import ./schedule { Defrost, Interval }
+import ./warmth { WarmRecord }
 
 const max_logged_defrosts = 20
 
@@ -12,6 +13,7 @@ pub type Cooler {
   pub plant: Plant = Plant.new(),
   pub controller: Controller = Controller.new(),
   pub readonly defrosts: List<LoggedDefrost> = [],  // the latest ones, oldest first
+  pub readonly warmth: WarmRecord = WarmRecord.new(),
 }
 
 pub fn Cooler.new() -> Cooler { Cooler {} }
@@ -21,7 +23,13 @@ pub fn Cooler.run(edit self, seconds: Size) {
 }
 
 fn Cooler.step(edit self) {
-  if @controller.step(@plant.sensors()) is some(defrost) { @log_defrost(defrost) }
+  // **The record.** A second is recorded exactly when the food's probe reads above 41 °F.
+  spec is_warm = (old @plant).sensors().food > 41.0
+  claim @warmth.total_seconds == old @warmth.total_seconds + (if is_warm { 1 } else { 0 })
+
+  sensors = @plant.sensors()
+  @warmth.step(@seconds, sensors.food)
+  if @controller.step(sensors) is some(defrost) { @log_defrost(defrost) }
   @plant.step(@controller.outputs)
   @seconds += 1
 }

@@ -1,4 +1,6 @@
 // These tests run the controller against the simulated plant.
+import ./faults { Fault }
+import ./signals { Sensors }
 
 const minute = 60
 const hour = 3_600
@@ -84,4 +86,69 @@ test "a door that's opened often brings the defrosts closer together" {
   }
 
   expect busy.controller.defroster.interval < quiet_interval - 2 * hour
+}
+
+// ## Faults
+
+fn with_faults(faults: [Fault]) -> Cooler {
+  var cooler = Cooler.new()
+  for fault in faults { cooler.plant.faults.plant(fault) }
+  cooler
+}
+
+fn gauges_with(fault: Fault) -> Sensors {
+  var cooler = with_faults([fault])
+  cooler.run(2 * hour)
+  cooler.run_into_cycle(5 * minute)
+  cooler.plant.sensors()
+}
+
+test "low refrigerant: low suction, high superheat and almost no subcooling" {
+  gauges = gauges_with(:low_refrigerant)
+  expect gauges.suction < 35.0 and gauges.superheat() > 30.0 and gauges.subcooling() < 3.0
+}
+
+test "a restricted drier: the same, but with subcooling, and a cold drier" {
+  gauges = gauges_with(:restricted_drier)
+  expect gauges.suction < 35.0 and gauges.superheat() > 30.0 and gauges.subcooling() > 9.0
+  expect gauges.liquid_line - gauges.drier_outlet > 5.0
+}
+
+test "a weak compressor: high suction, low head and low amps" {
+  gauges = gauges_with(:weak_compressor)
+  expect gauges.suction > 68.0 and gauges.head < 225.0 and gauges.compressor_amps < 3.0
+}
+
+test "a dirty condenser: high head and high amps" {
+  gauges = gauges_with(:dirty_condenser)
+  expect 310.0 < gauges.head < 400.0 and gauges.compressor_amps > 6.0
+}
+
+test "a dead evaporator fan: low suction without high superheat" {
+  gauges = gauges_with(:dead_evaporator_fan)
+  expect gauges.suction < 35.0 and gauges.superheat() < 10.0 and gauges.evaporator_amps == 0.0
+}
+
+test "a dead condenser fan trips the high-pressure switch" {
+  var cooler = with_faults([:dead_condenser_fan])
+  cooler.run(10 * minute)
+  expect cooler.controller.cutout == :high_pressure
+}
+
+test "a torn gasket makes more frost" {
+  var torn = with_faults([:torn_gasket]), sound = Cooler.new()
+  torn.run(4 * hour)
+  sound.run(4 * hour)
+  expect torn.plant.coil.frost > 1.5 * sound.plant.coil.frost
+}
+
+test "with a dead heater the coil ices up, and after the repair the cooler clears it by itself" {
+  var cooler = with_faults([:dead_heater])
+  cooler.run(10 * day)
+  expect cooler.plant.coil.frost > 40.0 and cooler.plant.sensors().food > 41.0
+  expect cooler.defrosts.all(logged => logged.defrost.ending is :time_limit)
+
+  cooler.plant.faults.repair(:dead_heater)
+  cooler.run(2 * day)
+  expect cooler.plant.coil.frost < 10.0 and cooler.plant.sensors().food < 37.5
 }

@@ -9,6 +9,7 @@ pub const running = Sensors {
   condenser_air: 85.0,
   suction_line: 32.0,
   liquid_line: 94.0,
+  drier_outlet: 94.0,
   suction: 61.0,
   head: 250.0,
   compressor_amps: 5.5,

@@ -82,6 +82,33 @@ test "a defrost goes through its modes, and is logged" {
   })
 }
 
+test "a fault is planted, listed and repaired" {
+  with_server(() => {
+    for _ in 0..2 { expect send("a", "PLANT low_refrigerant") == "OK" }
+    expect send("a", "FAULTS")
+      .starts_with("OK 8\nfault=low_refrigerant planted=yes\nfault=restricted_drier planted=no\n")
+    expect field(send("a", "WAIT 10"), "valve") == "100.0"
+
+    for _ in 0..2 { expect send("a", "REPAIR low_refrigerant") == "OK" }
+    expect not send("a", "FAULTS").contains("yes")
+    expect send("a", "PLANT gremlins") == "ERR usage PLANT fault (see FAULTS)"
+  })
+}
+
+test "warm stock is on the record while it cools, and afterward" {
+  with_server(() => {
+    expect send("a", "WARM") == "OK 1\nwarm_minutes=0"
+    expect send("a", "STOCK 100 50") == "OK"
+    expect field(send("a", "WAIT 45"), "warm_minutes") == "45"
+    expect send("a", "WARM")
+      == "OK 2\nwarm_minutes=45\nstarted=0:00:00 lasted=0:45:00 peak=50.0 ongoing=yes"
+
+    total = field(send("a", "WAIT 300"), "warm_minutes")
+    expect field(send("a", "WARM"), "ongoing") == "no"
+    expect field(send("a", "WAIT 60"), "warm_minutes") == total
+  })
+}
+
 test "a wrong argument or a blank line leaves the connection open" {
   with_server(() => {
     expect send("a", "WAIT 0") == "ERR usage WAIT minutes (1 to 1440)"

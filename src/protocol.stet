@@ -1,26 +1,33 @@
 // Parses a line into a request. Upper and lower case are the same.
+import ./faults { Fault }
 import ./room { Pounds, StockTemperature }
 
 pub type WaitMinutes = Int where 1 <= it <= 1_440
 
 pub type Request = query(Query) | command(Command)
 
-pub type Query = status | gauges | defrosts
+pub type Query = status | gauges | defrosts | faults | warm
 
 pub type Command =
   | wait(WaitMinutes)
   | door(is_open: Bool)
   | stock(Pounds, StockTemperature)
   | defrost
+  | plant(Fault)
+  | repair(Fault)
 
 pub table Verb | usage: Str {
   status       | "STATUS"
   gauges       | "GAUGES"
   defrosts     | "DEFROSTS"
+  faults       | "FAULTS"
+  warm         | "WARM"
   wait         | "WAIT minutes (1 to 1440)"
   door         | "DOOR OPEN|CLOSE"
   stock        | "STOCK pounds (1 to 2000) degrees (33 to 165)"
   defrost      | "DEFROST"
+  plant        | "PLANT fault (see FAULTS)"
+  repair       | "REPAIR fault (see FAULTS)"
 }
 
 pub type ParseError = unknown | usage(Verb)
@@ -37,6 +44,8 @@ fn parse_arguments(verb: Verb, arguments: [Str]) -> Request? {
     (:status, []) => :query(:status)
     (:gauges, []) => :query(:gauges)
     (:defrosts, []) => :query(:defrosts)
+    (:faults, []) => :query(:faults)
+    (:warm, []) => :query(:warm)
     (:wait, [minutes]) => :command(:wait(try WaitMinutes.of(try minutes.to_int())))
     (:door, ["open"]) => :command(:door(true))
     (:door, ["close"]) => :command(:door(false))
@@ -44,6 +53,8 @@ fn parse_arguments(verb: Verb, arguments: [Str]) -> Request? {
       :stock(try Pounds.of(try pounds.to_int()), try StockTemperature.of(try degrees.to_int()))
     )
     (:defrost, []) => :command(:defrost)
+    (:plant, [name]) => :command(:plant(try Fault.from_name(name)))
+    (:repair, [name]) => :command(:repair(try Fault.from_name(name)))
     else => none
   }
 }

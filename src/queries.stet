@@ -1,9 +1,11 @@
 // The requests that only look, and the words of their replies.
 import ./controller { Controller }
 import ./cooler { Cooler, LoggedDefrost }
+import ./faults { Fault, Faults }
 import ./protocol { Query }
 import ./signals { Sensors }
 import ./units { Reading, reading }
+import ./warmth { Spell, WarmRecord }
 
 // Returns the reply.
 pub fn run(cooler: Cooler, query: Query) -> Text {
@@ -11,6 +13,8 @@ pub fn run(cooler: Cooler, query: Query) -> Text {
     :status => fields(status(cooler))
     :gauges => fields(gauges(cooler.plant.sensors()))
     :defrosts => listing(cooler.defrosts.map(defrost_line))
+    :faults => listing(Fault.all.map(fault => fault_line(cooler.plant.faults, fault)))
+    :warm => listing(warm_lines(cooler.warmth))
   }
 }
 
@@ -30,6 +34,7 @@ fn status(cooler: Cooler) -> List<Text> {
     "heater={on_or_off(outputs.heater)}",
     "valve={Reading.units(outputs.valve)}",
     "defrost_in={clock(cooler.controller.defroster.due_in())}",
+    "warm_minutes={minutes(cooler.warmth.total_seconds)}",
   ]
 }
 
@@ -55,6 +60,7 @@ fn gauges(sensors: Sensors) -> List<Text> {
     "condensing={sensors.condensing()}",
     "liquid_line={sensors.liquid_line}",
     "subcooling={sensors.subcooling()}",
+    "drier_outlet={sensors.drier_outlet}",
     "return_air={sensors.box}",
     "supply_air={sensors.supply_air}",
     "condenser_air={sensors.condenser_air}",
@@ -74,6 +80,21 @@ fn defrost_line(logged: LoggedDefrost) -> Text {
   ].join(" ")
 }
 
+fn fault_line(faults: Faults, fault: Fault) -> Text {
+  "fault={fault.name} planted={if faults.has(fault) { "yes" } else { "no" }}"
+}
+
+fn warm_lines(record: WarmRecord) -> List<Text> {
+  var lines: List<Text> = ["warm_minutes={minutes(record.total_seconds)}"]
+  for spell in record.past { lines.push("{spell_line(spell)} ongoing=no") }
+  if record.current is some(spell) { lines.push("{spell_line(spell)} ongoing=yes") }
+  lines
+}
+
+fn spell_line(spell: Spell) -> Text {
+  "started={clock(spell.started_at)} lasted={clock(spell.seconds)} peak={spell.peak}"
+}
+
 // The count comes first, so that a client knows how many more lines to read.
 fn listing(lines: [Text]) -> Text {
   var reply = "OK {lines.size}"
@@ -86,6 +107,11 @@ fn fields(pairs: [Text]) -> Text { "OK {pairs.join(" ")}" }
 fn on_or_off(is_on: Bool) -> Str {
   if is_on { "on" } else { "off" }
 }
+
+// This rounds up, so that the food never looks safer than it was.
+fn minutes(seconds: Int) -> Int { seconds.ceil_div(60) }
+
+expect [0, 1, 60, 61].map(minutes) == [0, 1, 1, 2]
 
 // Hours, minutes and seconds. The hours go on past 24.
 fn clock(seconds: Int) -> Text {

@@ -1,5 +1,6 @@
 // The cold room: its air and shelves, its door, and the food in it.
 import ./air { Drawn, saturation_humidity }
+import ./faults { Faults }
 import ./units { step_hours }
 
 const kitchen_temperature = 80.0
@@ -13,6 +14,7 @@ const moisture_capacity = 300.0
 
 // Pounds of kitchen air that get in each hour. The first includes the staff's quick visits.
 const air_through_shut_door = 60.0
+const air_through_torn_gasket = 180.0
 const air_through_open_door = 700.0
 
 const stored_pounds = 1_500.0
@@ -52,13 +54,13 @@ pub fn Room.add_stock(edit self, pounds: Pounds, temperature: StockTemperature) 
   @deliveries.push(Delivery { pounds, temperature: F64(temperature) })
 }
 
-pub fn Room.step(edit self, drawn: Drawn) {
+pub fn Room.step(edit self, drawn: Drawn, faults: Faults) {
   var heat = exchange_with_air(edit @stored_food, stored_pounds, @air) - drawn.heat
   for edit delivery in @deliveries {
     heat += exchange_with_air(edit delivery.temperature, F64(delivery.pounds), @air)
   }
 
-  kitchen_air = if @is_door_open { air_through_open_door } else { air_through_shut_door }
+  kitchen_air = @air_through_door(faults)
   heat += (wall_conductance + kitchen_air * air.specific_heat) * (kitchen_temperature - @air)
   @air += heat * step_hours / box_heat_capacity
 
@@ -69,6 +71,11 @@ pub fn Room.step(edit self, drawn: Drawn) {
   // Once a delivery is as cold as the stored food, it replaces what the kitchen has used.
   stored_food = @stored_food
   @deliveries.retain(delivery => (delivery.temperature - stored_food).abs() > 0.05)
+}
+
+fn Room.air_through_door(self, faults: Faults) -> F64 {
+  if @is_door_open { return air_through_open_door }
+  if faults.has(:torn_gasket) { air_through_torn_gasket } else { air_through_shut_door }
 }
 
 // Moves the food's temperature toward the air's, and returns the heat that the air gains.

@@ -1,9 +1,9 @@
 test "with no cooling, the food follows the air up to the kitchen's temperature" {
   var room = Room.new()
-  for _ in 0..3_600 { room.step(Drawn {}) }
+  for _ in 0..3_600 { room.step(Drawn {}, Faults.new()) }
   expect 36.5 < room.warmest_food() < room.air < 50.0
 
-  for _ in 0..10 * 24 * 3_600 { room.step(Drawn {}) }
+  for _ in 0..10 * 24 * 3_600 { room.step(Drawn {}, Faults.new()) }
   expect 79.9 < room.warmest_food() < room.air <= 80.0
 }
 
@@ -11,8 +11,8 @@ test "an open door lets in heat and moisture" {
   var shut = Room.new(), open = Room.new()
   open.is_door_open = true
   for _ in 0..600 {
-    shut.step(Drawn {})
-    open.step(Drawn {})
+    shut.step(Drawn {}, Faults.new())
+    open.step(Drawn {}, Faults.new())
   }
 
   expect open.air > shut.air + 4.0
@@ -22,7 +22,7 @@ test "an open door lets in heat and moisture" {
 test "a small warm delivery isn't hidden by the cold food around it" {
   var room = Room.new()
   room.add_stock(1, 70)
-  for _ in 0..600 { room.step(Drawn {}) }
+  for _ in 0..600 { room.step(Drawn {}, Faults.new()) }
   expect room.warmest_food() > 65.0
 }
 
@@ -32,6 +32,6 @@ test "the shelves take 2,000 pounds or 20 deliveries, and clear once those have 
   for _ in 0..count { room.add_stock(pounds, 70) }
   expect room.add_stock(1, 70) fails NoSpace {}
 
-  for _ in 0..24 * 3_600 { room.step(Drawn {}) }
+  for _ in 0..24 * 3_600 { room.step(Drawn {}, Faults.new()) }
   room.add_stock(2_000, 70)
 }

@@ -20,6 +20,7 @@ pub data Sensors {
   condenser_air: Reading,
   suction_line: Reading,
   liquid_line: Reading,
+  drier_outlet: Reading,
   suction: Reading,  // Pressures are in psig.
   head: Reading,
   compressor_amps: Reading,
