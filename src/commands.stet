@@ -5,6 +5,10 @@ import ./queries
 
 // Returns the reply.
 pub fn run(edit cooler: Cooler, command: Command) -> Text {
+  // **Acknowledging.** Only the passing of time changes the food's record, and it only adds to it.
+  claim if command is not :wait(_) { identical(cooler.warmth, old cooler.warmth) }
+  claim cooler.warmth.total_seconds >= old cooler.warmth.total_seconds
+
   match command {
     :wait(minutes) => {
       cooler.run(minutes * 60)
@@ -28,6 +32,14 @@ pub fn run(edit cooler: Cooler, command: Command) -> Text {
     }
     :repair(fault) => {
       cooler.plant.faults.repair(fault)
+      "OK"
+    }
+    :acknowledge(alarm) => {
+      cooler.alarms.acknowledge(alarm) catch _ { return "ERR not_raised" }
+      "OK"
+    }
+    :acknowledge_all => {
+      cooler.alarms.acknowledge_all()
       "OK"
     }
   }

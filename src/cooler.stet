@@ -1,10 +1,13 @@
 // The whole cooler, moved on one second at a time.
+import ./alarms { Alarm, Alarms }
 import ./controller { Controller }
 import ./plant { Plant }
 import ./schedule { Defrost, Interval }
 import ./warmth { WarmRecord }
 
 const max_logged_defrosts = 20
+const food_alarm_seconds = 30 * 60
+const door_alarm_seconds = 10 * 60
 
 pub data LoggedDefrost { ended_at: Int, defrost: Defrost, next_interval: Interval }
 
@@ -14,7 +17,11 @@ pub type Cooler {
   pub controller: Controller = Controller.new(),
   pub readonly defrosts: List<LoggedDefrost> = [],  // the latest ones, oldest first
   pub readonly warmth: WarmRecord = WarmRecord.new(),
+  pub alarms: Alarms = Alarms.new(),
+  door_open_seconds: Int = 0,
 }
+  // Nothing takes time off the food's record.
+  claim every method { @warmth.total_seconds >= old @warmth.total_seconds }
 
 pub fn Cooler.new() -> Cooler { Cooler {} }
 
@@ -32,6 +39,19 @@ fn Cooler.step(edit self) {
   if @controller.step(sensors) is some(defrost) { @log_defrost(defrost) }
   @plant.step(@controller.outputs)
   @seconds += 1
+
+  @door_open_seconds = if sensors.is_door_open { @door_open_seconds + 1 } else { 0 }
+  for alarm in Alarm.all { @alarms.update(alarm, @has_trouble(alarm), @seconds) }
+}
+
+fn Cooler.has_trouble(self, alarm: Alarm) -> Bool {
+  match alarm {
+    :food_warm => @warmth.current is some(spell) and spell.seconds >= food_alarm_seconds
+    :door_open => @door_open_seconds >= door_alarm_seconds
+    :high_pressure => @controller.cutout == :high_pressure
+    :low_pressure => @controller.cutout == :low_pressure
+    :defrost_timeout => @defrosts.last() is some(latest) and latest.defrost.ending is :time_limit
+  }
 }
 
 fn Cooler.log_defrost(edit self, defrost: Defrost) {

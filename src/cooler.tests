@@ -152,3 +152,39 @@ test "with a dead heater the coil ices up, and after the repair the cooler clear
   cooler.run(2 * day)
   expect cooler.plant.coil.frost < 10.0 and cooler.plant.sensors().food < 37.5
 }
+
+// ## Alarms
+
+fn Cooler.has_raised(self, alarm: Alarm) -> Bool {
+  @alarms.raised.any(raised => raised.alarm == alarm)
+}
+
+test "a healthy cooler raises no alarm, and its defrosts never warm the food" {
+  var cooler = Cooler.new()
+  cooler.run(3 * day)
+  expect cooler.alarms.raised.is_empty() and cooler.warmth.total_seconds == 0
+}
+
+test "the door's alarm rings after ten minutes" {
+  var cooler = Cooler.new()
+  cooler.plant.room.is_door_open = true
+  cooler.run(10 * minute - 1)
+  expect not cooler.has_raised(:door_open)
+
+  cooler.run(1)
+  expect cooler.has_raised(:door_open)
+}
+
+test "faults raise their alarms within a day" {
+  cases: List<(List<Fault>, Alarm)> = [
+    ([:dead_condenser_fan], :high_pressure),
+    ([:low_refrigerant, :restricted_drier], :low_pressure),
+    ([:dead_heater], :defrost_timeout),
+    ([:dead_evaporator_fan], :food_warm),
+  ]
+  for (faults, alarm) in cases {
+    var cooler = with_faults(faults)
+    cooler.run(day)
+    expect cooler.has_raised(alarm)
+  }
+}

@@ -109,6 +109,32 @@ test "warm stock is on the record while it cools, and afterward" {
   })
 }
 
+test "acknowledging the food's alarm leaves its warm minutes, and they go on counting" {
+  with_server(() => {
+    expect send("a", "STOCK 100 70") == "OK"
+    expect field(send("a", "WAIT 29"), "ringing") == "0"
+    expect send("a", "ACK food_warm") == "ERR not_raised"
+    expect field(send("a", "WAIT 11"), "ringing") == "1"
+
+    record = send("a", "WARM")
+    expect send("a", "ACK {each("food_warm", "ALL")}") == "OK"
+    expect send("a", "ALARMS") == "OK 1\nalarm=food_warm raised=0:30:00 active=yes acknowledged=yes"
+    expect send("a", "WARM") == record
+
+    status = send("a", "WAIT 20")
+    expect field(status, "warm_minutes") == "60" and field(status, "ringing") == "0"
+  })
+}
+
+test "no warm minute is lost when some clients acknowledge while others wait" {
+  with_server(() => {
+    expect send("a", "STOCK 100 70") == "OK"
+    requests = ["WAIT 30", "ACK ALL", "WAIT 30", "ACK food_warm"]
+    _ = simulate(only: [], () => tasks.map_index(4, i => send("client-{i}", requests[i])))
+    expect field(send("a", "STATUS"), "warm_minutes") == "60"
+  })
+}
+
 test "a wrong argument or a blank line leaves the connection open" {
   with_server(() => {
     expect send("a", "WAIT 0") == "ERR usage WAIT minutes (1 to 1440)"

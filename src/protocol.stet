@@ -1,4 +1,5 @@
 // Parses a line into a request. Upper and lower case are the same.
+import ./alarms { Alarm }
 import ./faults { Fault }
 import ./room { Pounds, StockTemperature }
 
@@ -6,7 +7,7 @@ pub type WaitMinutes = Int where 1 <= it <= 1_440
 
 pub type Request = query(Query) | command(Command)
 
-pub type Query = status | gauges | defrosts | faults | warm
+pub type Query = status | gauges | defrosts | faults | warm | alarms
 
 pub type Command =
   | wait(WaitMinutes)
@@ -15,6 +16,8 @@ pub type Command =
   | defrost
   | plant(Fault)
   | repair(Fault)
+  | acknowledge(Alarm)
+  | acknowledge_all
 
 pub table Verb | usage: Str {
   status       | "STATUS"
@@ -22,6 +25,8 @@ pub table Verb | usage: Str {
   defrosts     | "DEFROSTS"
   faults       | "FAULTS"
   warm         | "WARM"
+  alarms       | "ALARMS"
+  ack          | "ACK alarm|ALL (see ALARMS)"
   wait         | "WAIT minutes (1 to 1440)"
   door         | "DOOR OPEN|CLOSE"
   stock        | "STOCK pounds (1 to 2000) degrees (33 to 165)"
@@ -46,6 +51,9 @@ fn parse_arguments(verb: Verb, arguments: [Str]) -> Request? {
     (:defrosts, []) => :query(:defrosts)
     (:faults, []) => :query(:faults)
     (:warm, []) => :query(:warm)
+    (:alarms, []) => :query(:alarms)
+    (:ack, ["all"]) => :command(:acknowledge_all)
+    (:ack, [name]) => :command(:acknowledge(try Alarm.from_name(name)))
     (:wait, [minutes]) => :command(:wait(try WaitMinutes.of(try minutes.to_int())))
     (:door, ["open"]) => :command(:door(true))
     (:door, ["close"]) => :command(:door(false))

@@ -1,4 +1,5 @@
 // The requests that only look, and the words of their replies.
+import ./alarms { Raised }
 import ./controller { Controller }
 import ./cooler { Cooler, LoggedDefrost }
 import ./faults { Fault, Faults }
@@ -15,6 +16,7 @@ pub fn run(cooler: Cooler, query: Query) -> Text {
     :defrosts => listing(cooler.defrosts.map(defrost_line))
     :faults => listing(Fault.all.map(fault => fault_line(cooler.plant.faults, fault)))
     :warm => listing(warm_lines(cooler.warmth))
+    :alarms => listing(cooler.alarms.raised.map(alarm_line))
   }
 }
 
@@ -35,6 +37,7 @@ fn status(cooler: Cooler) -> List<Text> {
     "valve={Reading.units(outputs.valve)}",
     "defrost_in={clock(cooler.controller.defroster.due_in())}",
     "warm_minutes={minutes(cooler.warmth.total_seconds)}",
+    "ringing={cooler.alarms.raised.count(raised => not raised.is_acknowledged)}",
   ]
 }
 
@@ -81,7 +84,7 @@ fn defrost_line(logged: LoggedDefrost) -> Text {
 }
 
 fn fault_line(faults: Faults, fault: Fault) -> Text {
-  "fault={fault.name} planted={if faults.has(fault) { "yes" } else { "no" }}"
+  "fault={fault.name} planted={yes_or_no(faults.has(fault))}"
 }
 
 fn warm_lines(record: WarmRecord) -> List<Text> {
@@ -95,6 +98,15 @@ fn spell_line(spell: Spell) -> Text {
   "started={clock(spell.started_at)} lasted={clock(spell.seconds)} peak={spell.peak}"
 }
 
+fn alarm_line(raised: Raised) -> Text {
+  [
+    "alarm={raised.alarm.name}",
+    "raised={clock(raised.at)}",
+    "active={yes_or_no(raised.is_active)}",
+    "acknowledged={yes_or_no(raised.is_acknowledged)}",
+  ].join(" ")
+}
+
 // The count comes first, so that a client knows how many more lines to read.
 fn listing(lines: [Text]) -> Text {
   var reply = "OK {lines.size}"
@@ -103,6 +115,10 @@ fn listing(lines: [Text]) -> Text {
 }
 
 fn fields(pairs: [Text]) -> Text { "OK {pairs.join(" ")}" }
+
+fn yes_or_no(is_so: Bool) -> Str {
+  if is_so { "yes" } else { "no" }
+}
 
 fn on_or_off(is_on: Bool) -> Str {
   if is_on { "on" } else { "off" }
