@@ -22,6 +22,8 @@ const condenser_heat_capacity = 15.0      // BTU/°F
 const condenser_conductance = 580.0       // BTU/h/°F
 const still_condenser_conductance = 70.0  // The same, with its fan stopped.
 
+const condenser_fan_amps = 0.7
+
 const probe_seconds = 10.0     // How far a probe on a pipe lags.
 const settling_seconds = 90.0  // How long the suction pressure takes to settle after a stop.
 
@@ -33,6 +35,7 @@ pub type Circuit {
   subcooling: F64 = 0.0,
   drier_drop: F64 = 0.0,
   pub readonly compressor_amps: F64 = 0.0,
+  pub readonly fan_amps: F64 = 0.0,
 }
 
 pub fn Circuit.new() -> Circuit { Circuit {} }
@@ -70,7 +73,9 @@ pub fn Circuit.step(
   @evaporating += (boiling_heat - pumped_heat) * step_hours / suction_heat_capacity
   if not outputs.compressor { @evaporating += (coil - @evaporating) / settling_seconds }
 
-  rejected_heat = heat_rejection(outputs, faults) * (@condensing - condenser_air)
+  is_fan_turning = outputs.compressor and not faults.has(:dead_condenser_fan)
+  @fan_amps = if is_fan_turning { condenser_fan_amps } else { 0.0 }
+  rejected_heat = heat_rejection(is_fan_turning, faults) * (@condensing - condenser_air)
   @condensing += (pumped_heat + work - rejected_heat) * step_hours / condenser_heat_capacity
 
   // Vapor passes through the compressor's valves whenever the suction side is the higher.
@@ -93,12 +98,9 @@ fn liquid_supply(faults: Faults) -> F64 {
   faults.leaves(:low_refrigerant, 0.19) * faults.leaves(:restricted_drier, 0.18)
 }
 
-// BTU/h/°F. The condenser's fan runs with the compressor.
-fn heat_rejection(outputs: Outputs, faults: Faults) -> F64 {
-  if not outputs.compressor or faults.has(:dead_condenser_fan) {
-    return still_condenser_conductance
-  }
-
+// BTU/h/°F
+fn heat_rejection(is_fan_turning: Bool, faults: Faults) -> F64 {
+  if not is_fan_turning { return still_condenser_conductance }
   condenser_conductance * faults.leaves(:dirty_condenser, 0.4)
 }
 

@@ -1,6 +1,7 @@
 // The whole cooler, moved on one second at a time.
 import ./alarms { Alarm, Alarms }
 import ./controller { Controller }
+import ./evidence { Evidence, Sample }
 import ./plant { Plant }
 import ./schedule { Defrost, Interval }
 import ./warmth { WarmRecord }
@@ -18,6 +19,7 @@ pub type Cooler {
   pub readonly defrosts: List<LoggedDefrost> = [],  // the latest ones, oldest first
   pub readonly warmth: WarmRecord = WarmRecord.new(),
   pub alarms: Alarms = Alarms.new(),
+  pub readonly evidence: Evidence = Evidence.new(),
   door_open_seconds: Int = 0,
 }
   // Nothing takes time off the food's record.
@@ -35,8 +37,10 @@ fn Cooler.step(edit self) {
   claim @warmth.total_seconds == old @warmth.total_seconds + (if is_warm { 1 } else { 0 })
 
   sensors = @plant.sensors()
+  sample = Sample { at: @seconds, sensors, outputs: @controller.outputs }
   @warmth.step(@seconds, sensors.food)
   if @controller.step(sensors) is some(defrost) { @log_defrost(defrost) }
+  @evidence.observe(sample, has_tripped: @controller.cutout is not none)
   @plant.step(@controller.outputs)
   @seconds += 1
 

@@ -133,6 +133,9 @@ test "a dead condenser fan trips the high-pressure switch" {
   var cooler = with_faults([:dead_condenser_fan])
   cooler.run(10 * minute)
   expect cooler.controller.cutout == :high_pressure
+
+  at_trip = cooler.evidence.run else panic("the gauges weren't kept")
+  expect at_trip.sensors.head >= 425.0 and at_trip.sensors.condenser_fan_amps == 0.0
 }
 
 test "a torn gasket makes more frost" {
@@ -140,6 +143,14 @@ test "a torn gasket makes more frost" {
   torn.run(4 * hour)
   sound.run(4 * hour)
   expect torn.plant.coil.frost > 1.5 * sound.plant.coil.frost
+}
+
+test "a torn gasket makes the box warm up faster between runs" {
+  var torn = with_faults([:torn_gasket]), sound = Cooler.new()
+  torn.run(2 * hour)
+  sound.run(2 * hour)
+  expect torn.evidence.warm_up is some(quick) and quick.seconds < 9 * minute
+  expect sound.evidence.warm_up is some(slow) and slow.seconds > 11 * minute
 }
 
 test "with a dead heater the coil ices up, and after the repair the cooler clears it by itself" {

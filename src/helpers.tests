@@ -13,6 +13,7 @@ pub const running = Sensors {
   suction: 61.0,
   head: 250.0,
   compressor_amps: 5.5,
+  condenser_fan_amps: 0.7,
   evaporator_amps: 0.9,
   is_door_open: false,
 }

@@ -36,6 +36,7 @@ pub fn Plant.sensors(self) -> Sensors {
     suction: reading(@circuit.suction_gauge()),
     head: reading(@circuit.head_gauge()),
     compressor_amps: reading(@circuit.compressor_amps),
+    condenser_fan_amps: reading(@circuit.fan_amps),
     evaporator_amps: reading(@coil.amps),
     is_door_open: @room.is_door_open,
   }

@@ -68,6 +68,7 @@ fn gauges(sensors: Sensors) -> List<Text> {
     "supply_air={sensors.supply_air}",
     "condenser_air={sensors.condenser_air}",
     "compressor_amps={sensors.compressor_amps}",
+    "condenser_fan_amps={sensors.condenser_fan_amps}",
     "evaporator_amps={sensors.evaporator_amps}",
   ]
 }

@@ -24,7 +24,8 @@ pub data Sensors {
   suction: Reading,  // Pressures are in psig.
   head: Reading,
   compressor_amps: Reading,
-  evaporator_amps: Reading,
+  condenser_fan_amps: Reading,
+  evaporator_amps: Reading,  // for its fans and its heater together
   is_door_open: Bool,
 }
 

@@ -1,0 +1,40 @@
+import ./helpers { running }
+
+const cooling = Outputs { compressor: true, fans: true, valve: 400 }
+
+fn Evidence.see(edit self, at: Int, sensors: Sensors, outputs: Outputs) {
+  @observe(Sample { at, sensors, outputs }, false)
+}
+
+test "gauges count after four steady minutes, and are kept through a stop and the next start" {
+  var evidence = Evidence.new()
+  for at in 0..240 { evidence.see(at, running, cooling) }
+  expect evidence.run is none
+
+  evidence.see(240, running, cooling)
+  evidence.see(241, running, Outputs {})
+  for at in 242..400 { evidence.see(at, running, cooling) }
+  expect evidence.run?.at == 240
+}
+
+test "the gauges at a pressure trip count, however short the run" {
+  var evidence = Evidence.new()
+  evidence.observe(Sample { at: 5, sensors: running, outputs: cooling }, true)
+  evidence.observe(Sample { at: 6, sensors: running, outputs: Outputs {} }, true)
+  expect evidence.run?.at == 5
+}
+
+test "a warm-up is timed only if nothing but the walls and the shut door warmed the box" {
+  halfway = Sensors { ..running, box: 36.5 }
+  (sensors, outputs, expected): (Sensors, Outputs, Int?) = each(
+    (halfway, Outputs {}, some(600)),
+    (halfway, Outputs { heater: true }, none),
+    (Sensors { ..halfway, is_door_open: true }, Outputs {}, none),
+    (Sensors { ..halfway, food: 45.0 }, Outputs {}, none),
+  )
+  var evidence = Evidence.new()
+  evidence.see(0, Sensors { ..running, box: 35.0 }, cooling)
+  evidence.see(300, sensors, outputs)
+  evidence.see(600, Sensors { ..running, box: 38.0 }, Outputs {})
+  expect evidence.warm_up?.seconds == expected
+}
