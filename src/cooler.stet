@@ -1,6 +1,7 @@
 // The whole cooler, moved on one second at a time.
 import ./alarms { Alarm, Alarms }
 import ./controller { Controller }
+import ./diagnosis { Finding }
 import ./evidence { Evidence, Sample }
 import ./plant { Plant }
 import ./schedule { Defrost, Interval }
@@ -26,6 +27,10 @@ pub type Cooler {
   claim every method { @warmth.total_seconds >= old @warmth.total_seconds }
 
 pub fn Cooler.new() -> Cooler { Cooler {} }
+
+pub fn Cooler.diagnose(self) -> List<Finding> {
+  diagnosis.diagnose(@seconds, @plant.sensors(), @evidence, @defrosts.last()?.defrost)
+}
 
 pub fn Cooler.run(edit self, seconds: Size) {
   for _ in 0..seconds { @step() }

@@ -199,3 +199,85 @@ test "faults raise their alarms within a day" {
     expect cooler.has_raised(alarm)
   }
 }
+
+// ## Diagnosis
+
+fn Cooler.causes(self) -> List<Text> { @diagnose().map(finding => "{finding.cause.name}") }
+
+test "a healthy cooler is never given a cause" {
+  var cooler = Cooler.new()
+  for _ in 0..2 * day / minute {
+    cooler.run(minute)
+    expect cooler.causes().is_empty()
+  }
+}
+
+test "a fault that's planted at any point in a cycle is ranked first, and is gone after its repair" {
+  fault = each(Fault.all)
+  var cooler = Cooler.new()
+  cooler.run(each(0, 65, 70, 75, 80) * minute)
+  cooler.plant.faults.plant(fault)
+  if fault is :dead_heater { cooler.controller.request_defrost() }
+  cooler.run(hour)
+  for _ in 0..6 * 60 {
+    cooler.run(minute)
+    expect cooler.causes().first() == fault.name
+  }
+
+  cooler.plant.faults.repair(fault)
+  cooler.run(12 * hour)
+  expect cooler.causes().is_empty()
+}
+
+test "planting a fault tells the diagnosis nothing until the instruments show it" {
+  var cooler = Cooler.new()
+  cooler.run(hour)
+  cooler.plant.faults.plant(each(Fault.all))
+  expect cooler.causes().is_empty()
+}
+
+test "with any mix of faults, a sound part is never ranked first, or blamed for more than a symptom" {
+  mix = each(0..256)
+  planted = Fault.all.filter(fault => ((mix >> Int(fault)) & 1) == 1)
+  var cooler = with_faults(planted)
+  for _ in 0..60 {
+    cooler.run(minute)
+    for rank, finding in cooler.diagnose() {
+      is_planted = planted.any(fault => fault.name == finding.cause.name)
+      expect is_planted or (rank > 0 and finding.score <= 35)
+    }
+  }
+
+  // These two show only in a defrost, and in a box that gets cold.
+  if planted.any(fault => fault is not :dead_heater | :torn_gasket) {
+    expect not cooler.causes().is_empty()
+  }
+}
+
+test "an open door and hot stock are named, and no part is blamed for them" {
+  (is_door_open, has_stock) = each((true, false), (false, true), (true, true))
+  var cooler = Cooler.new(), expected = List<Text>()
+  cooler.plant.room.is_door_open = is_door_open
+  if is_door_open { expected.push("door_open") }
+  if has_stock {
+    cooler.plant.room.add_stock(2_000, 165)
+    expected.push("warm_stock")
+  }
+
+  for _ in 0..120 {
+    cooler.run(minute)
+    expect cooler.causes() == expected
+  }
+}
+
+test "an iced coil is ranked under the dead heater that caused it, and first once that's mended" {
+  var cooler = with_faults([:dead_heater])
+  cooler.run(4 * day)
+  expect cooler.causes() == ["dead_heater", "iced_coil", "dead_evaporator_fan"]
+
+  cooler.plant.faults.repair(:dead_heater)
+  while not cooler.controller.outputs.heater { cooler.step() }
+  cooler.run(minute)
+  while cooler.controller.outputs.heater { cooler.step() }
+  expect cooler.causes().first() == "iced_coil"
+}

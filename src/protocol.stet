@@ -7,7 +7,7 @@ pub type WaitMinutes = Int where 1 <= it <= 1_440
 
 pub type Request = query(Query) | command(Command)
 
-pub type Query = status | gauges | defrosts | faults | warm | alarms
+pub type Query = status | gauges | defrosts | faults | warm | alarms | diagnose
 
 pub type Command =
   | wait(WaitMinutes)
@@ -22,6 +22,7 @@ pub type Command =
 pub table Verb | usage: Str {
   status       | "STATUS"
   gauges       | "GAUGES"
+  diagnose     | "DIAGNOSE"
   defrosts     | "DEFROSTS"
   faults       | "FAULTS"
   warm         | "WARM"
@@ -48,6 +49,7 @@ fn parse_arguments(verb: Verb, arguments: [Str]) -> Request? {
   match (verb, arguments) {
     (:status, []) => :query(:status)
     (:gauges, []) => :query(:gauges)
+    (:diagnose, []) => :query(:diagnose)
     (:defrosts, []) => :query(:defrosts)
     (:faults, []) => :query(:faults)
     (:warm, []) => :query(:warm)

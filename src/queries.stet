@@ -13,6 +13,7 @@ pub fn run(cooler: Cooler, query: Query) -> Text {
   match query {
     :status => fields(status(cooler))
     :gauges => fields(gauges(cooler.plant.sensors()))
+    :diagnose => listing(diagnosis_lines(cooler))
     :defrosts => listing(cooler.defrosts.map(defrost_line))
     :faults => listing(Fault.all.map(fault => fault_line(cooler.plant.faults, fault)))
     :warm => listing(warm_lines(cooler.warmth))
@@ -71,6 +72,18 @@ fn gauges(sensors: Sensors) -> List<Text> {
     "condenser_fan_amps={sensors.condenser_fan_amps}",
     "evaporator_amps={sensors.evaporator_amps}",
   ]
+}
+
+// The first line tells a clean bill of health from a list that's empty for want of readings.
+fn diagnosis_lines(cooler: Cooler) -> List<Text> {
+  read_at: Text = if cooler.evidence.run is some(run) { clock(run.at) } else { "never" }
+  var lines: List<Text> = ["gauges_read={read_at}"]
+  for finding in cooler.diagnose() {
+    rank = "cause={finding.cause.name} score={finding.score}"
+    lines.push("{rank} seen={clock(finding.seen_at)} why={finding.reason}")
+  }
+
+  lines
 }
 
 fn defrost_line(logged: LoggedDefrost) -> Text {
