@@ -1,4 +1,4 @@
-// cooler --listen HOST:PORT
+// cooler --listen HOST:PORT [--speed N]
 //
 // A simulated walk-in cooler and its controller, behind a line protocol. README.md lists the
 // commands.
@@ -7,16 +7,18 @@ import cli
 import net
 import tasks
 import server/listener
-import ./state { Shared }
+import ./state { Shared, Speed }
 import ./talk
 
 data Options is cli.Cli {
   listen: net.Address,  // where clients connect
+  // simulated seconds in each real one, up to 3600. With 0, only WAIT moves the clock.
+  speed: Speed = 1,
 }
 
 // The exit code is 2 for a bad option, and 1 for any other failure.
 fn main() {
-  Options { listen: address } = cli.read<Options>("cooler")
+  Options { listen: address, speed } = cli.read<Options>("cooler")
   with Shared = state.new() {
     has_listened = listener.serve(
       address.host,
@@ -25,6 +27,7 @@ fn main() {
       port => Console.line("listening on {address.line_with_port(port)}"),
       connection => talk.handle_connection(edit connection),
       talk.send_goodbye,
+      background: () => state.keep_time(speed),
     )
     if not has_listened { tasks.quit(1) }
   }

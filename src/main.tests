@@ -1,11 +1,14 @@
 // These tests run the real main on a simulated network and clock.
 import tasks
-import server/scenarios { checkpoint, send_sigterm, write_bytes }
+import server/scenarios { checkpoint, send_sigterm, wait, write_bytes }
 
 with scenarios
 
-fn with_server(scenario: fn()) {
-  scenarios.run(main, settings: ["--listen", "127.0.0.1:8090"], scenario)
+// Its clock is stopped, so that only WAIT moves it.
+fn with_server(scenario: fn()) { at_speed("0", scenario) }
+
+fn at_speed(speed: Str, scenario: fn()) {
+  scenarios.run(main, settings: ["--listen", "127.0.0.1:8090", "--speed", speed], scenario)
 }
 
 // Sends a request on the named connection, which stays open, and returns the reply.
@@ -28,6 +31,16 @@ test "clients share one cooler" {
     after_waiting = send("a", "WAIT 90")
     expect field(after_waiting, "time") == "1:30:00"
     expect send("b", "STATUS") == after_waiting
+  })
+}
+
+test "the cooler runs by itself between polls, at the speed that was asked for" {
+  at_speed("60", () => {
+    wait(10.5s)
+    expect field(send("a", "STATUS"), "time") == "0:10:00"
+    expect field(send("a", "WAIT 60"), "time") == "1:10:00"
+    wait(2s)
+    expect field(send("a", "STATUS"), "time") == "1:12:00"
   })
 }
 
@@ -169,8 +182,8 @@ test "a line that's too long is refused" {
   with_server(() => { expect send("a", "STATUS".pad_end(257)) == "ERR too_long" })
 }
 
-test "a shutdown doesn't wait for an idle client" {
-  with_server(() => {
+test "a shutdown doesn't wait for an idle client, or for the clock" {
+  at_speed(each("0", "60"), () => {
     expect send("a", "STATUS").starts_with("OK")
     since = checkpoint()
     send_sigterm()
