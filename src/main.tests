@@ -162,6 +162,18 @@ test "the diagnosis says when it has no gauges yet, and then ranks the causes" {
   })
 }
 
+test "HELP lists the commands, and each one is understood" {
+  with_server(() => {
+    reply = send("a", "HELP")
+    lines = reply.lines()
+    expect lines[0] == "OK 15" and lines.size == 16
+    for usage in lines[1..] {
+      answer = send("a", usage.cut(' ').0)
+      expect answer.starts_with("OK") or answer == "ERR usage {usage}"
+    }
+  })
+}
+
 test "a wrong argument or a blank line leaves the connection open" {
   with_server(() => {
     expect send("a", "WAIT 0") == "ERR usage WAIT minutes (1 to 1440)"

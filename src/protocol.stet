@@ -7,7 +7,7 @@ pub type WaitMinutes = Int where 1 <= it <= 1_440
 
 pub type Request = query(Query) | command(Command)
 
-pub type Query = status | gauges | defrosts | faults | warm | alarms | diagnose
+pub type Query = status | gauges | defrosts | faults | warm | alarms | diagnose | help
 
 pub type Command =
   | wait(WaitMinutes)
@@ -34,6 +34,7 @@ pub table Verb | usage: Str {
   defrost      | "DEFROST"
   plant        | "PLANT fault (see FAULTS)"
   repair       | "REPAIR fault (see FAULTS)"
+  help         | "HELP"
 }
 
 pub type ParseError = unknown | usage(Verb)
@@ -50,6 +51,7 @@ fn parse_arguments(verb: Verb, arguments: [Str]) -> Request? {
     (:status, []) => :query(:status)
     (:gauges, []) => :query(:gauges)
     (:diagnose, []) => :query(:diagnose)
+    (:help, []) => :query(:help)
     (:defrosts, []) => :query(:defrosts)
     (:faults, []) => :query(:faults)
     (:warm, []) => :query(:warm)

@@ -3,7 +3,7 @@ import ./alarms { Raised }
 import ./controller { Controller }
 import ./cooler { Cooler, LoggedDefrost }
 import ./faults { Fault, Faults }
-import ./protocol { Query }
+import ./protocol { Query, Verb }
 import ./signals { Sensors }
 import ./units { Reading, reading }
 import ./warmth { Spell, WarmRecord }
@@ -18,6 +18,7 @@ pub fn run(cooler: Cooler, query: Query) -> Text {
     :faults => listing(Fault.all.map(fault => fault_line(cooler.plant.faults, fault)))
     :warm => listing(warm_lines(cooler.warmth))
     :alarms => listing(cooler.alarms.raised.map(alarm_line))
+    :help => listing(Verb.all.map(verb => "{verb.usage}"))
   }
 }
 

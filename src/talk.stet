@@ -25,7 +25,7 @@ pub fn handle_connection(edit connection: listener.Connection) {
     reply = respond(protocol.parse(line)) catch e {
       match e {
         // The client may be speaking another protocol, so its later lines mustn't run as commands.
-        :unknown => return connection.send("ERR unknown\n")
+        :unknown => return connection.send("ERR unknown (connect again, and try HELP)\n")
         :usage(verb) => "ERR usage {verb.usage}"
       }
     }
