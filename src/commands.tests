@@ -1,0 +1,89 @@
+// Watches a cooler from outside, through any commands, as a recorder clamped to its wires would.
+// The watcher is written from the rules' words, and reads none of the controller's own counters.
+import ./faults { Fault }
+import ./signals { Outputs, Sensors }
+
+type Watcher {
+  previous: Outputs = Outputs {},
+  seconds: Int = 0,
+  compressor_stopped_at: Int? = none,
+  heater_started_at: Int = 0,
+  is_coil_wet: Bool = false,
+  warm_seconds: Int = 0,
+}
+
+fn Watcher.see(edit self, sensors: Sensors, outputs: Outputs) {
+  expect not (outputs.heater and outputs.compressor)
+
+  if @previous.compressor and not outputs.compressor { @compressor_stopped_at = @seconds }
+  if outputs.compressor and @compressor_stopped_at is some(at) { expect @seconds - at >= 5 * 60 }
+
+  if outputs.heater and not @previous.heater { @heater_started_at = @seconds }
+  if outputs.heater { expect @seconds - @heater_started_at < 30 * 60 }
+  if outputs.heater and @previous.heater { expect sensors.coil < 50.0 }
+
+  if outputs.heater { @is_coil_wet = true }
+  if outputs.fans and @is_coil_wet {
+    expect sensors.coil <= 30.0 and not outputs.heater
+    @is_coil_wet = false
+  }
+
+  if sensors.food > 41.0 { @warm_seconds += 1 }
+  @previous = outputs
+  @seconds += 1
+}
+
+// No instrument shows what a real one couldn't.
+fn expect_believable(sensors: Sensors) {
+  expect 0.0 < sensors.suction <= sensors.head < 440.0
+  expect -45.0 < sensors.coil < 165.0 and 32.0 < sensors.box < 165.0
+  expect sensors.superheat() >= -0.2 and sensors.subcooling() >= -0.2
+  expect 0.0 <= sensors.compressor_amps < 15.0
+}
+
+fn watch(commands: [Command]) {
+  var cooler = Cooler.new(), watcher = Watcher {}
+  for command in commands {
+    if command is :wait(minutes) {
+      for _ in 0..minutes * 60 {
+        sensors = cooler.plant.sensors()
+        cooler.run(1)
+        watcher.see(sensors, cooler.controller.outputs)
+        expect_believable(sensors)
+      }
+    } else {
+      _ = run(edit cooler, command)
+    }
+
+    expect cooler.warmth.total_seconds == watcher.warm_seconds
+    _ = queries.run(cooler, :diagnose)
+  }
+}
+
+type ShortWait = Int where 1 <= it <= 45
+
+// A wait follows each command. A generated WAIT is cut to the same length, to keep the test quick.
+test "the rules hold, whatever the mechanic does" (steps: [(Command, ShortWait); 12]) {
+  var commands = List<Command>()
+  for (command, minutes) in steps {
+    if command is not :wait(_) { commands.push(command) }
+    commands.push(:wait(minutes))
+  }
+
+  watch(commands)
+}
+
+test "the rules hold under the greatest load, with any mix of faults" {
+  mix = each(0..256)
+  var commands: List<Command> = [:door(true), :stock(2_000, 165)]
+  for fault in Fault.all {
+    if ((mix >> Int(fault)) & 1) == 1 { commands.push(:plant(fault)) }
+  }
+
+  watch(commands + [:wait(40), :defrost, :wait(50)])
+}
+
+test "the rules hold through two weeks of ice and one more fault" {
+  faults: List<Command> = [:plant(:dead_heater), :plant(each(Fault.all))]
+  watch(faults + List.filled(14, Command.wait(1_440)))
+}
