@@ -51,6 +51,14 @@ test "clients that wait at once each move the clock" {
   })
 }
 
+test "long waits that overlap add up" {
+  with_server(() => {
+    requests = ["WAIT 60", "WAIT 61", "WAIT 180"]
+    _ = simulate(only: [], () => tasks.map_index(3, i => send("client-{i}", requests[i])))
+    expect field(send("a", "STATUS"), "time") == "5:01:00"
+  })
+}
+
 test "at rest, the gauges show the pressures for the box's and the condenser's air" {
   with_server(() => {
     gauges = send("a", "GAUGES")

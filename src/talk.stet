@@ -1,9 +1,10 @@
 // Handles one connection: it reads each line, parses it, and sends the reply.
 import net
 import shared_state
+import tasks
 import server/listener
 import ./commands
-import ./protocol { Request }
+import ./protocol { Command, Request, WaitMinutes }
 import ./queries
 import ./state { Shared }
 
@@ -37,9 +38,25 @@ pub fn handle_connection(edit connection: listener.Connection) {
 fn respond(request: Request) -> Text {
   match request {
     :query(query) => shared_state.read(Shared, cooler => queries.run(cooler, query))
-    :command(command) =>
-      shared_state.change(Shared, (cooler, _) => commands.run(edit cooler, command))
+    :command(:wait(minutes)) => wait(minutes)
+    :command(command) => change(command)
   }
+}
+
+// A long wait goes an hour at a time, so that other clients are served meanwhile.
+fn wait(minutes: WaitMinutes) -> Text {
+  var minutes_left = minutes
+  while minutes_left > 60 {
+    _ = change(:wait(60))
+    minutes_left -= 60
+    _ = tasks.yield_now()  // Even in a shutdown, the rest takes only milliseconds.
+  }
+
+  change(:wait(minutes_left))
+}
+
+fn change(command: Command) -> Text {
+  shared_state.change(Shared, (cooler, _) => commands.run(edit cooler, command))
 }
 
 // The listener calls this whenever a connection ends, unless handle_connection returned normally.

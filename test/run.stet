@@ -7,19 +7,32 @@ import settings
 fn main() {
   program = Env.get("PROGRAM") else panic("PROGRAM isn't set")
   port = settings.port("PORT") else panic("PORT isn't set")
-  command = exec.any_program(program, ["--listen", "127.0.0.1:{port}"])
+  command = exec.any_program(program, ["--listen", "127.0.0.1:{port}", "--speed", "0"])
   :started(server) = exec.start(command, exec.Start { output: :pipe, error: :inherit })
     else panic("the server didn't start")
   if Exec.stream(server, :output)?.next() is none { panic("the server didn't start") }
 
-  // A hundred clients each wait an hour at once.
+  // A hundred clients each wait a day at once.
   var clients = List<net.Conn>()
   for _ in 0..100 { clients.push(net.connect("127.0.0.1", port)) }
-  for client in clients { client.add("WAIT 60\n".bytes) }
+  for client in clients { client.add("WAIT 1440\n".bytes) }
   for client in clients { check_reply(client, "OK time=") }
 
   mechanic = net.connect("127.0.0.1", port)
-  ask(mechanic, "STATUS", "OK time=100:00:00")
+  ask(mechanic, "STATUS", "OK time=2400:00:00")
+
+  // A fault is found, and its warm minutes outlast the alarm.
+  ask(mechanic, "PLANT dead_evaporator_fan", "OK")
+  ask(mechanic, "WAIT 1440", "ringing=1")
+  ask(mechanic, "DIAGNOSE", "cause=dead_evaporator_fan score=100")
+  ask(mechanic, "ACK food_warm", "OK")
+  ask(mechanic, "WARM", "ongoing=yes")
+
+  // The most stock that fits, as hot as it can be, for the longest wait.
+  for _ in 0..20 { ask(mechanic, "STOCK 100 165", "OK") }
+  ask(mechanic, "STOCK 1 33", "ERR no_space")
+  ask(mechanic, "WAIT 1440", "OK time=2448:00:00")
+  ask(mechanic, "STATUS".pad_end(256), "OK time=2448:00:00")
 
   if exec.stop(server, :term, 10s) is not :exited(0) { panic("the server didn't stop cleanly") }
 }
