@@ -9,6 +9,15 @@ pub fn run(edit cooler: Cooler, command: Command) -> Text {
   claim if command is not :wait(_) { identical(cooler.warmth, old cooler.warmth) }
   claim cooler.warmth.total_seconds >= old cooler.warmth.total_seconds
 
+  // Nor does any other command switch something, or reset a timer that protects the equipment.
+  claim if command is not :wait(_) {
+    cooler.controller.outputs == old cooler.controller.outputs
+      and cooler.controller.rest_seconds == old cooler.controller.rest_seconds
+      and cooler.controller.are_fans_held == old cooler.controller.are_fans_held
+      and cooler.controller.defroster.heater_seconds
+        == old cooler.controller.defroster.heater_seconds
+  }
+
   match command {
     :wait(minutes) => {
       cooler.run(minutes * 60)

@@ -12,7 +12,7 @@ import ./talk
 
 data Options is cli.Cli {
   listen: net.Address,  // where clients connect
-  // simulated seconds in each real one, up to 3600. With 0, only WAIT moves the clock.
+  // simulated seconds in each real one
   speed: Speed = 1,
 }
 
