@@ -18,3 +18,26 @@
 5. The minutes that the food spent warm are all recorded, and acknowledging an alarm never erases them.
 6. A long defrost brings the next one sooner, and a short one never does.
 7. The diagnosis is honest: it comes from the instruments, and never from knowing what was planted.
+
+## Other rules
+- The kitchen is always at 80 °F, and the condenser's air at 85 °F. The box holds 1,500 pounds of food.
+- The compressor starts at 38 °F and stops at 35 °F. The evaporator's fans stop with it.
+- The valve aims for 8 °F of superheat, and is shut while the compressor is stopped.
+- The pressure switches reset by themselves, at 300 psig of head and at 30 psig of suction.
+- The first defrost comes after four hours of running time. The coil then drips for two minutes, and
+  `DEFROST` is refused until that's over.
+- A coil holds 60 pounds of frost at most. In a box that's warm enough, as with the door left open, the
+  coil runs above freezing and its frost melts.
+- At most 20 deliveries, or 2,000 pounds, can be cooling at once. A delivery stops counting when it has
+  reached the stored food's temperature, which can take a day.
+- Warm minutes are rounded up. `WARM` lists the current spell and the 50 before it, and its total counts
+  every spell.
+- `food_warm` rings after 30 unbroken warm minutes, and `door_open` after 10 open ones.
+  `defrost_timeout` is active until a defrost ends by temperature.
+- An acknowledged alarm is quiet until its trouble has ended and come back.
+- A fault is all or nothing. Planting one twice, or repairing one that isn't there, does nothing.
+- The diagnosis lags a fault and its repair. It needs four steady minutes of running or a pressure trip
+  for the gauges, a defrost for the heater, and a whole off cycle with cold food for the gasket.
+- Causes that score under 20 aren't listed, and one fault can hide another until it's repaired.
+- Other clients' commands can fall between the hours of a long `WAIT`.
+- Blank lines are ignored, and a connection that's idle for 15 minutes is closed.

@@ -1,3 +1,88 @@
 # Walk-in cooler controller
 
-A simulated cold room and its controller, behind a line protocol over TCP.
+A simulated R-404A cold room whose coil gathers frost, and the controller that runs it. The controller
+meters refrigerant, rests the compressor between runs, and learns when to defrost. Over TCP, a mechanic
+can poll it, open its door, add warm stock, plant faults, and see whether the diagnosis finds them.
+
+## Running it
+
+    stet release
+    out/main --listen 127.0.0.1:9000 --speed 0
+
+`--speed` is the number of simulated seconds in a real one, from 0 to 3600, and is 1 by default. With 0,
+only `WAIT` moves the clock. There's no sign-in, everyone shares one cooler, and nothing is saved.
+
+Connect with any client that sends lines. In bash:
+
+    exec 3<>/dev/tcp/127.0.0.1/9000
+    printf 'PLANT low_refrigerant\nWAIT 1440\nGAUGES\nDIAGNOSE\n' >&3
+    head -n 7 <&3
+
+That prints:
+
+    OK
+    OK time=24:00:00 mode=cooling box=42.7 food=42.0 coil=38.5 frost=0.0 door=closed compressor=on fans=on heater=off valve=100.0 defrost_in=15:27:07 warm_minutes=395 ringing=1
+    OK suction=25.6 evaporating=-8.6 suction_line=42.3 superheat=50.9 head=222.2 condensing=95.8 liquid_line=94.8 subcooling=1.0 drier_outlet=94.8 return_air=42.7 supply_air=40.2 condenser_air=85.0 compressor_amps=4.0 condenser_fan_amps=0.7 evaporator_amps=0.9
+    OK 3
+    gauges_read=23:59:59
+    cause=low_refrigerant score=100 seen=23:59:59 why=superheat 50.9 F at 25.6 psig, subcooling 1.0 F
+    cause=restricted_drier score=35 seen=23:59:59 why=superheat 50.9 F at 25.6 psig, 0.0 F drop across the drier
+
+## The protocol
+
+A request is one line, in upper or lower case. A reply is `OK`, with any `name=value` pairs, or `OK n`
+followed by n lines, or `ERR` and a word. Temperatures are in °F, pressures in psig and weights in
+pounds. Times are `h:mm:ss` on the cooler's clock.
+
+| Request | What it does |
+|-|-|
+| `STATUS` | The mode, the main temperatures, and what's switched on. `valve` is in percent, `defrost_in` is in the compressor's running time, and `ringing` counts unacknowledged alarms. `frost` is a look at the coil, which the controller doesn't get |
+| `GAUGES` | Pressures, line and air temperatures, superheat, subcooling and amps |
+| `DIAGNOSE` | When the gauges were last read in a settled run, and then the likely causes, best first. A score out of 100 says how well the readings fit, and `why` takes the rest of its line |
+| `DEFROSTS` | The latest 20 defrosts: how long each took, how it ended, and the interval learned from it |
+| `WARM` | All the minutes that any food has spent above 41 °F, and the latest warm spells |
+| `ALARMS` | The alarms that are active or unacknowledged: `food_warm`, `door_open`, `high_pressure`, `low_pressure` and `defrost_timeout` |
+| `ACK alarm`, `ACK ALL` | Acknowledges alarms |
+| `WAIT minutes` | Skips ahead by 1 to 1440 minutes, and replies as `STATUS` does |
+| `DOOR OPEN`, `DOOR CLOSE` | Moves the door |
+| `STOCK pounds degrees` | Adds 1 to 2000 pounds of food, at 33 to 165 °F, in whole numbers |
+| `DEFROST` | Starts a defrost in the cooler's next second |
+| `PLANT fault`, `REPAIR fault` | Breaks or mends one of `low_refrigerant`, `restricted_drier`, `weak_compressor`, `dirty_condenser`, `dead_condenser_fan`, `dead_evaporator_fan`, `dead_heater` and `torn_gasket` |
+| `FAULTS` | Shows what's planted |
+| `HELP` | Lists the requests |
+
+The modes are `idle`, `resting`, `cooling`, `defrosting`, `dripping`, `fan_delay`, `high_pressure` and
+`low_pressure`. Besides the faults, the diagnosis can name `iced_coil`, `door_open` and `warm_stock`.
+
+The errors are `usage`, `no_space` (for stock), `defrosting` and `not_raised` (for an alarm). After
+`unknown`, `too_long` (over 256 bytes) or `busy` (too many clients), the connection is closed.
+
+## What's proved
+
+For any sensor readings:
+- The defrost heater and the compressor never run together.
+- Once the heater has run, the fans stay off until the compressor is running and the coil reads 30 °F
+  or less, and then they start.
+- The heater stays on until the coil reads 50 °F or 30 minutes have passed, and no longer.
+- A compressor that has stopped rests for five minutes before it starts again. It doesn't run at
+  425 psig of head or more, at 5 psig of suction or less, or with the box at 35 °F or below.
+- It does run when the box is at 38 °F or above, if it has rested, no defrost is under way, the head is
+  at most 300 psig and the suction is at least 30.
+- A defrost of over 15 minutes shortens the interval, and a shorter scheduled one that ends by
+  temperature lengthens it, within 2 to 16 hours of running time. One that times out sets it to 2 hours,
+  and a mechanic's never lengthens it.
+- Each second in which the food's probe reads above 41 °F is added to the warm total, and no command
+  reduces it. No command but `WAIT` changes that record at all, switches an output, or resets the rest,
+  the heater's time limit or the fan delay.
+- The ranking of causes puts higher scores first.
+
+## What's only tested
+
+- The physics, and so the readings themselves, including that the probe follows the warmest food. The
+  model is a simple one. Its pressures are tested against a chart and its faults against their usual
+  symptoms, but it hasn't been compared with a real cooler.
+- That the valve holds the superheat, that a defrost starts when it's due and its drip ends, and that
+  the learned interval settles.
+- That the diagnosis is right. Each fault alone is ranked first, and in the first hour of each of the
+  256 mixes of faults, a sound part never is. Its thresholds suit this simulated unit only.
+- The alarms, the list of warm spells, the real-time clock, and parsing requests and wording replies.
