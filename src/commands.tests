@@ -1,7 +1,8 @@
 // Watches a cooler from outside, through any commands, as a recorder clamped to its wires would.
 // The watcher is written from the rules' words, and reads none of the controller's own counters.
-import ./faults { Fault }
+import ./faults { Fault, Faults }
 import ./signals { Outputs, Sensors }
+import ./units { Reading }
 
 type Watcher {
   previous: Outputs = Outputs {},
@@ -41,15 +42,27 @@ fn expect_believable(sensors: Sensors) {
   expect 0.0 <= sensors.compressor_amps < 15.0
 }
 
+// A clamp meter shows what really runs, which has to be what the watcher was told, unless it's
+// dead.
+fn expect_currents(sensors: Sensors, outputs: Outputs, faults: Faults) {
+  fans: Reading = if outputs.fans and not faults.has(:dead_evaporator_fan) { 0.9 } else { 0.0 }
+  heater: Reading = if outputs.heater and not faults.has(:dead_heater) { 6.5 } else { 0.0 }
+  expect sensors.evaporator_amps == fans + heater
+  expect (sensors.compressor_amps > 0.0) == outputs.compressor
+}
+
 fn watch(commands: [Command]) {
   var cooler = Cooler.new(), watcher = Watcher {}
   for command in commands {
     if command is :wait(minutes) {
+      var sensors = cooler.plant.sensors()
       for _ in 0..minutes * 60 {
-        sensors = cooler.plant.sensors()
         cooler.run(1)
         watcher.see(sensors, cooler.controller.outputs)
         expect_believable(sensors)
+
+        sensors = cooler.plant.sensors()
+        expect_currents(sensors, cooler.controller.outputs, cooler.plant.faults)
       }
     } else {
       _ = run(edit cooler, command)

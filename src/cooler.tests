@@ -56,6 +56,21 @@ test "a scheduled defrost clears the frost" {
   expect cooler.plant.coil.frost == 0.0
 }
 
+test "after a defrost, no current reaches the fans until the coil is cold again" {
+  var cooler = Cooler.new()
+  cooler.controller.request_defrost()
+  while cooler.defrosts.is_empty() { cooler.step() }
+  expect cooler.plant.sensors().coil > 45.0
+
+  while cooler.plant.sensors().coil > 30.0 {
+    cooler.step()
+    expect cooler.plant.sensors().evaporator_amps == 0.0
+  }
+
+  cooler.step()
+  expect cooler.plant.sensors().evaporator_amps == 0.9
+}
+
 test "the log keeps the latest twenty defrosts" {
   var cooler = Cooler.new()
   for _ in 0..22 {
