@@ -24,23 +24,23 @@ pub fn run(edit cooler: Cooler, command: Command) -> Text {
       queries.run(cooler, :status)
     }
     :door(is_open) => {
-      cooler.plant.room.is_door_open = is_open
+      cooler.move_door(is_open)
       "OK"
     }
     :stock(pounds, temperature) => {
-      cooler.plant.room.add_stock(pounds, temperature) catch _ { return "ERR no_space" }
+      cooler.add_stock(pounds, temperature) catch _ { return "ERR no_space" }
       "OK"
     }
     :defrost => {
-      cooler.controller.request_defrost() catch _ { return "ERR defrosting" }
+      cooler.request_defrost() catch _ { return "ERR defrosting" }
       "OK"
     }
     :plant(fault) => {
-      cooler.plant.faults.plant(fault)
+      cooler.plant_fault(fault)
       "OK"
     }
     :repair(fault) => {
-      cooler.plant.faults.repair(fault)
+      cooler.repair_fault(fault)
       "OK"
     }
     :acknowledge(alarm) => {

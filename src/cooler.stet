@@ -1,9 +1,12 @@
 // The whole cooler, moved on one second at a time.
 import ./alarms { Alarm, Alarms }
 import ./controller { Controller }
+import ./defrost { AlreadyDefrosting }
 import ./diagnosis { Finding }
 import ./evidence { Evidence, Sample }
+import ./faults { Fault }
 import ./plant { Plant }
+import ./room { NoSpace, Pounds, StockTemperature }
 import ./schedule { Defrost, Interval }
 import ./warmth { WarmRecord }
 
@@ -15,8 +18,8 @@ pub data LoggedDefrost { ended_at: Int, defrost: Defrost, next_interval: Interva
 
 pub type Cooler {
   pub readonly seconds: Int = 0,
-  pub plant: Plant = Plant.new(),
-  pub controller: Controller = Controller.new(),
+  pub readonly plant: Plant = Plant.new(),
+  pub readonly controller: Controller = Controller.new(),
   pub readonly defrosts: List<LoggedDefrost> = [],  // the latest ones, oldest first
   pub readonly warmth: WarmRecord = WarmRecord.new(),
   pub alarms: Alarms = Alarms.new(),
@@ -31,6 +34,20 @@ pub fn Cooler.new() -> Cooler { Cooler {} }
 pub fn Cooler.diagnose(self) -> List<Finding> {
   diagnosis.diagnose(@seconds, @plant.sensors(), @evidence, @defrosts.last()?.defrost)
 }
+
+// ## What the mechanic can do
+
+pub fn Cooler.move_door(edit self, is_open: Bool) { @plant.room.is_door_open = is_open }
+
+pub fn Cooler.add_stock(edit self, pounds: Pounds, temperature: StockTemperature) fails NoSpace {
+  @plant.room.add_stock(pounds, temperature)
+}
+
+pub fn Cooler.plant_fault(edit self, fault: Fault) { @plant.faults.plant(fault) }
+pub fn Cooler.repair_fault(edit self, fault: Fault) { @plant.faults.repair(fault) }
+pub fn Cooler.request_defrost(edit self) fails AlreadyDefrosting { @controller.request_defrost() }
+
+// ## The passing of time
 
 pub fn Cooler.run(edit self, seconds: Size) {
   for _ in 0..seconds { @step() }
