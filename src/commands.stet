@@ -9,7 +9,11 @@ pub fn run(edit cooler: Cooler, command: Command) -> Text {
   claim if command is not :wait(_) { identical(cooler.warmth, old cooler.warmth) }
   claim cooler.warmth.total_seconds >= old cooler.warmth.total_seconds
 
-  // Nor does any other command switch something, or reset a timer that protects the equipment.
+  // A wait lasts as long as was asked, and nothing else moves the clock.
+  claim cooler.seconds
+    == old cooler.seconds + (if command is :wait(asked) { asked * 60 } else { 0 })
+
+  // No other command switches something, or resets a timer that protects the equipment.
   claim if command is not :wait(_) {
     cooler.controller.outputs == old cooler.controller.outputs
       and cooler.controller.rest_seconds == old cooler.controller.rest_seconds

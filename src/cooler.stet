@@ -29,6 +29,17 @@ pub type Cooler {
   // Nothing takes time off the food's record.
   claim every method { @warmth.total_seconds >= old @warmth.total_seconds }
 
+  // The equipment has been given just what the controller decided, and the controller's timers
+  // say what the equipment has really been through.
+  claim @plant.history.latest == @controller.outputs
+  claim @plant.history.stopped_seconds == @controller.rest_seconds
+  claim @plant.history.heater_seconds == @controller.defroster.heater_seconds
+  claim @plant.history.is_coil_wet == @controller.are_fans_held
+
+  // The clock and the food's record count every second that the equipment has lived through.
+  claim @plant.history.seconds == @seconds
+  claim @plant.history.warm_seconds == @warmth.total_seconds
+
 pub fn Cooler.new() -> Cooler { Cooler {} }
 
 pub fn Cooler.diagnose(self) -> List<Finding> {
@@ -50,6 +61,8 @@ pub fn Cooler.request_defrost(edit self) fails AlreadyDefrosting { @controller.r
 // ## The passing of time
 
 pub fn Cooler.run(edit self, seconds: Size) {
+  claim @seconds == old @seconds + seconds
+
   for _ in 0..seconds { @step() }
 }
 
@@ -58,13 +71,18 @@ fn Cooler.step(edit self) {
   spec is_warm = (old @plant).sensors().food > 41.0
   claim @warmth.total_seconds == old @warmth.total_seconds + (if is_warm { 1 } else { 0 })
 
+  // The controller decides once in each second, from that second's true readings.
+  claim @seconds == old @seconds + 1 and Controller.step.calls.size == 1
+  claim before Controller.step(_, given) { given == (old @plant).sensors() }
+
   sensors = @plant.sensors()
   sample = Sample { at: @seconds, sensors, outputs: @controller.outputs }
   @warmth.step(@seconds, sensors.food)
-  if @controller.step(sensors) is some(defrost) { @log_defrost(defrost) }
+  ended = @controller.step(sensors)
   @evidence.observe(sample, has_tripped: @controller.cutout is not none)
-  @plant.step(@controller.outputs)
+  @plant.step(@controller.outputs, proof_only(sensors))
   @seconds += 1
+  if ended is some(defrost) { @log_defrost(sample.at, defrost) }
 
   @door_open_seconds = if sensors.is_door_open { @door_open_seconds + 1 } else { 0 }
   for alarm in Alarm.all { @alarms.update(alarm, @has_trouble(alarm), @seconds) }
@@ -80,11 +98,7 @@ fn Cooler.has_trouble(self, alarm: Alarm) -> Bool {
   }
 }
 
-fn Cooler.log_defrost(edit self, defrost: Defrost) {
+fn Cooler.log_defrost(edit self, ended_at: Int, defrost: Defrost) {
   if @defrosts.size == max_logged_defrosts { _ = @defrosts.remove(0) }
-  @defrosts.push(LoggedDefrost {
-    ended_at: @seconds,
-    defrost,
-    next_interval: @controller.defroster.interval,
-  })
+  @defrosts.push(LoggedDefrost { ended_at, defrost, next_interval: @controller.defroster.interval })
 }

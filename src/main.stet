@@ -7,8 +7,15 @@ import cli
 import net
 import tasks
 import server/listener
+import ./circuit { Circuit }
+import ./coil { Coil }
+import ./plant { Plant }
 import ./state { Shared, Speed }
 import ./talk
+
+// Plant.step holds the rules for the equipment, and nothing goes around it.
+claim never uses Circuit.step except [Plant.step]
+claim never uses Coil.step except [Plant.step]
 
 data Options is cli.Cli {
   listen: net.Address,  // where clients connect

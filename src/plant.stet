@@ -2,6 +2,7 @@
 import ./circuit { Circuit }
 import ./coil { Coil }
 import ./faults { Faults }
+import ./history { History }
 import ./room { Room }
 import ./signals { Outputs, Sensors }
 import ./units { reading }
@@ -11,13 +12,46 @@ pub type Plant {
   pub faults: Faults = Faults.new(),
   pub readonly coil: Coil = Coil.new(),
   circuit: Circuit = Circuit.new(),
+  pub readonly history: ProofOnly<History> = proof_only(History {}),
 }
 
 pub fn Plant.new() -> Plant { Plant {} }
 
-pub fn Plant.step(edit self, outputs: Outputs) {
+// The rules are stated here, on what the equipment is given, so every caller has to prove them.
+pub fn Plant.step(edit self, outputs: Outputs, sensors: ProofOnly<Sensors>) {
+  proved require sensors == @sensors()
+
+  // **Interlock.**
   proved require not (outputs.heater and outputs.compressor)
 
+  // **Fan delay.** The fans never blow over the heater, or over a coil that it has left warm.
+  proved require not (outputs.heater and outputs.fans)
+  proved require if @history.is_coil_wet {
+    outputs.fans == (outputs.compressor and sensors.coil <= 30.0)
+  }
+
+  // **Defrost's end.** The heater stays on until the coil is at 50 °F, or for 30 minutes.
+  proved require if @history.latest.heater {
+    outputs.heater == (sensors.coil < 50.0 and @history.heater_seconds < 1_800)
+  }
+
+  // **Rest.** The compressor only starts after five minutes at rest.
+  proved require if outputs.compressor and not @history.latest.compressor {
+    @history.stopped_seconds >= 300
+  }
+
+  // It never runs at a pressure that would damage it, or in a box that's cold enough.
+  proved require if outputs.compressor {
+    sensors.head < 425.0 and sensors.suction > 5.0 and sensors.box > 35.0
+  }
+
+  // Each part gets just what was checked here.
+  claim before Circuit.step(_, given) { given == outputs }
+  claim before Coil.step(_, given) { given == outputs }
+  claim Circuit.step.calls.size == 1 and Coil.step.calls.size == 1
+  claim @history == history.after_second(old @history, sensors, outputs)
+
+  @history = proof_only(history.after_second(@history, sensors, outputs))
   boiling_heat = @circuit.step(outputs, @faults, @coil.temperature, @coil.outlet(@room.air))
   drawn = @coil.step(outputs, @faults, boiling_heat, @room.air, @room.humidity)
   @room.step(drawn, @faults)
