@@ -22,6 +22,21 @@ pub fn run(edit cooler: Cooler, command: Command) -> Text {
         == old cooler.controller.defroster.heater_seconds
   }
 
+  // The next defrost is the mechanic's once DEFROST has been accepted. It teaches nothing by
+  // itself, and the other commands leave the controller alone.
+  spec was = old cooler.controller.defroster
+  claim if command is :defrost {
+    (result == "OK") == (was.phase is :waiting)
+      and cooler.controller.defroster.trigger
+        == (if result == "OK" { :mechanic } else { was.trigger })
+      and cooler.controller.defroster.interval == was.interval
+      and cooler.controller.defroster.run_seconds == was.run_seconds
+  }
+
+  claim if command is not :wait(_) | :defrost {
+    identical(cooler.controller, old cooler.controller)
+  }
+
   match command {
     :wait(minutes) => {
       cooler.run(minutes * 60)

@@ -50,6 +50,10 @@ pub fn Controller.request_defrost(edit self) fails AlreadyDefrosting {
   claim identical(self, Controller { ..old self, defroster: @defroster })
   claim @defroster.heater_seconds == old @defroster.heater_seconds
 
+  // It's noted as the mechanic's, unless a defrost is under way.
+  claim succeeds == (old @defroster.phase is :waiting)
+  claim @defroster.trigger == if succeeds { :mechanic } else { old @defroster.trigger }
+
   @defroster.request()
 }
 
@@ -76,6 +80,24 @@ pub fn Controller.step(edit self, sensors: Sensors) -> Defrost? {
     == if @outputs.heater { old @defroster.heater_seconds + 1 } else { 0 }
   claim if old @outputs.heater {
     @outputs.heater == (sensors.coil < 50.0 and old @defroster.heater_seconds < 1_800)
+  }
+
+  // It's reported as it happened, and only then is the mechanic's request forgotten.
+  spec was = old @defroster
+  claim (result is not none) == (old @outputs.heater and not @outputs.heater)
+  claim if result is some(ended) {
+    ended.seconds == was.heater_seconds
+      and ended.trigger == was.trigger
+      and ended.ending == if sensors.coil >= 50.0 { :temperature } else { :time_limit }
+  }
+
+  claim @defroster.trigger == if result is none { was.trigger } else { :schedule }
+
+  // **Learning** goes by what happened, whatever is reported.
+  claim if old @outputs.heater and not @outputs.heater {
+    has_learned(was, @defroster.interval, has_timed_out: sensors.coil < 50.0)
+  } else {
+    @defroster.interval == was.interval
   }
 
   // **Fan delay.** Fans that were held start when the running coil is down to 30 °F, and no sooner.
@@ -105,6 +127,16 @@ pub fn Controller.step(edit self, sensors: Sensors) -> Defrost? {
   }
 
   ended
+}
+
+// Whether `next` may be the interval after the defrost that has just ended. `was` is the defroster
+// in that defrost's last second.
+spec fn has_learned(was: Defroster, next: Int, has_timed_out: Bool) -> Bool {
+  is_mechanics = was.trigger is :mechanic or was.run_seconds < was.interval
+  if has_timed_out { return next == 7_200 }
+  if was.heater_seconds > 900 { return next < was.interval or next == 7_200 }
+  if was.heater_seconds == 900 or is_mechanics { return next == was.interval }
+  next > was.interval or next == 57_600
 }
 
 fn next_cutout(cutout: Cutout?, sensors: Sensors) -> Cutout? {

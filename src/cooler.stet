@@ -40,6 +40,11 @@ pub type Cooler {
   claim @plant.history.seconds == @seconds
   claim @plant.history.warm_seconds == @warmth.total_seconds
 
+  // No defrost is put down to a mechanic who didn't ask for it.
+  claim every method except [request_defrost] {
+    if @controller.defroster.trigger is :mechanic { old @controller.defroster.trigger is :mechanic }
+  }
+
 pub fn Cooler.new() -> Cooler { Cooler {} }
 
 pub fn Cooler.diagnose(self) -> List<Finding> {
@@ -74,6 +79,18 @@ fn Cooler.step(edit self) {
   // The controller decides once in each second, from that second's true readings.
   claim @seconds == old @seconds + 1 and Controller.step.calls.size == 1
   claim before Controller.step(_, given) { given == (old @plant).sensors() }
+
+  // **The log.** Whenever the heater goes off, that defrost is logged as it happened.
+  claim if old @plant.history.latest.heater and not @plant.history.latest.heater {
+    @defrosts.last() is some(logged)
+      and logged.ended_at == old @seconds
+      and logged.next_interval == @controller.defroster.interval
+      and logged.defrost.seconds == old @plant.history.heater_seconds
+      and logged.defrost.trigger == old @controller.defroster.trigger
+      and (logged.defrost.ending is :temperature) == ((old @plant).sensors().coil >= 50.0)
+  } else {
+    @defrosts == old @defrosts
+  }
 
   sensors = @plant.sensors()
   sample = Sample { at: @seconds, sensors, outputs: @controller.outputs }

@@ -14,7 +14,9 @@ pub type Defroster {
   pub readonly phase: Phase = :waiting,
   pub readonly heater_seconds: Int = 0,
   drip_seconds_left: Int = 0,
-  trigger: Trigger = :schedule,
+
+  // What started the defrost that's heating, or else what will start the next one.
+  pub readonly trigger: Trigger = :schedule,
 
   // The compressor's running time since the last defrost, which is when frost gathers.
   pub readonly run_seconds: Int = 0,
@@ -22,7 +24,14 @@ pub type Defroster {
 }
   claim if @phase is :heating { 1 <= @heater_seconds <= 1_800 } else { @heater_seconds == 0 }
 
-pub fn Defroster.new() -> Defroster { Defroster {} }
+  // A defrost that began early is never put down to the schedule.
+  claim if @phase is :heating and @trigger is :schedule { @run_seconds >= @interval }
+
+pub fn Defroster.new() -> Defroster {
+  claim result.trigger is :schedule
+
+  Defroster {}
+}
 
 // The running time that's left before the next defrost.
 pub fn Defroster.due_in(self) -> Int {
