@@ -43,6 +43,12 @@ pub type Controller {
   claim if @outputs.heater { @are_fans_held }
   claim if @are_fans_held { not @outputs.fans }
 
+  // Outside the fan delay, the fans run just when the compressor does.
+  claim if not @are_fans_held { @outputs.fans == @outputs.compressor }
+
+  // Nothing runs while the coil drips.
+  claim if @defroster.phase is :dripping { @outputs == Outputs {} }
+
 pub fn Controller.new() -> Controller { Controller {} }
 
 pub fn Controller.request_defrost(edit self) fails AlreadyDefrosting {
@@ -98,6 +104,30 @@ pub fn Controller.step(edit self, sensors: Sensors) -> Defrost? {
     has_learned(was, @defroster.interval, has_timed_out: sensors.coil < 50.0)
   } else {
     @defroster.interval == was.interval
+  }
+
+  // **The schedule.** A defrost starts exactly when it's asked for, or when the compressor has run
+  // for the whole interval since the last one.
+  claim @defroster.run_seconds
+    == if result is none {
+      was.run_seconds + (if old @outputs.compressor { 1 } else { 0 })
+    } else {
+      0
+    }
+
+  claim if was.phase is :waiting {
+    is_due = was.trigger is :mechanic or @defroster.run_seconds >= was.interval
+    @defroster.phase == if is_due { :heating } else { :waiting }
+  }
+
+  // **The drip** takes two minutes with everything off, and then the defrost is over.
+  claim if result is not none {
+    @defroster.phase is :dripping and @defroster.drip_seconds_left == 120
+  }
+
+  claim if was.phase is :dripping {
+    @defroster.drip_seconds_left == was.drip_seconds_left - 1
+      and @defroster.phase == if @defroster.drip_seconds_left > 0 { :dripping } else { :waiting }
   }
 
   // **Fan delay.** Fans that were held start when the running coil is down to 30 °F, and no sooner.

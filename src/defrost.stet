@@ -13,7 +13,7 @@ pub data AlreadyDefrosting {}
 pub type Defroster {
   pub readonly phase: Phase = :waiting,
   pub readonly heater_seconds: Int = 0,
-  drip_seconds_left: Int = 0,
+  pub readonly drip_seconds_left: Int = 0,
 
   // What started the defrost that's heating, or else what will start the next one.
   pub readonly trigger: Trigger = :schedule,
@@ -40,6 +40,8 @@ pub fn Defroster.due_in(self) -> Int {
 
 // Makes a defrost due now. It can't be used to stretch one that has begun.
 pub fn Defroster.request(edit self) fails AlreadyDefrosting {
+  claim self == Defroster { ..old self, trigger: @trigger }
+
   if @phase is not :waiting { fail AlreadyDefrosting {} }
   @trigger = :mechanic
 }
