@@ -48,6 +48,8 @@ pub type Cooler {
 pub fn Cooler.new() -> Cooler { Cooler {} }
 
 pub fn Cooler.diagnose(self) -> List<Finding> {
+  claim diagnosis.is_ranked(result)
+
   diagnosis.diagnose(@seconds, @plant.sensors(), @evidence, @defrosts.last()?.defrost)
 }
 

@@ -29,12 +29,23 @@ pub type Cause =
 // The score is out of 100, and says how well the readings fit. It isn't a probability.
 pub data Finding { cause: Cause, score: Int, seen_at: Int, reason: Text }
 
+// Higher scores come first, and a tie goes to the earlier cause.
+pub spec fn is_ranked(findings: [Finding]) -> Bool {
+  every i in 1..findings.size {
+    (above, below) = (findings[i - 1], findings[i])
+    above.score > below.score
+      or (above.score == below.score and Int(above.cause) <= Int(below.cause))
+  }
+}
+
 pub fn diagnose(
   now: Int,
   sensors: Sensors,
   evidence: Evidence,
   defrost: Defrost?,
 ) -> List<Finding> {
+  claim is_ranked(result)
+
   var findings = judge_load(now, sensors)
   if evidence.run is some(run) {
     findings += judge_feed(run) + judge_high_side(run)
@@ -47,7 +58,10 @@ pub fn diagnose(
 }
 
 fn ranked(findings: [Finding]) -> List<Finding> {
-  claim every i in 1..result.size { result[i - 1].score >= result[i].score }
+  claim is_ranked(result)
+
+  // Ranking adds nothing, and loses only what scores under 20.
+  claim is_permutation(result, findings.filter(each => each.score >= 20))
 
   findings.filter(each => each.score >= min_score).sorted_by(each => (-each.score, Int(each.cause)))
 }

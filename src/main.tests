@@ -170,6 +170,16 @@ test "the diagnosis says when it has no gauges yet, and then ranks the causes" {
   })
 }
 
+test "a cause that's judged late is listed first if it scores best" {
+  with_server(() => {
+    expect send("a", "PLANT dirty_condenser") == "OK"
+    _ = send("a", "WAIT 30")
+    reply = send("a", "DIAGNOSE")
+    causes = reply.lines()[2..].map(line => field(line, "cause"))
+    expect causes == ["dirty_condenser", "dead_condenser_fan"]
+  })
+}
+
 test "HELP lists the commands, and each one is understood" {
   with_server(() => {
     reply = send("a", "HELP")

@@ -2,6 +2,7 @@
 import ./alarms { Raised }
 import ./controller { Controller }
 import ./cooler { Cooler, LoggedDefrost }
+import ./diagnosis { Finding }
 import ./faults { Fault, Faults }
 import ./protocol { Query, Verb }
 import ./signals { Sensors }
@@ -10,6 +11,8 @@ import ./warmth { Spell, WarmRecord }
 
 // Returns the reply.
 pub fn run(cooler: Cooler, query: Query) -> Text {
+  claim if query is :diagnose { result == listing(diagnosis_lines(cooler)) }
+
   match query {
     :status => fields(status(cooler))
     :gauges => fields(gauges(cooler.plant.sensors()))
@@ -77,14 +80,17 @@ fn gauges(sensors: Sensors) -> List<Text> {
 
 // The first line tells a clean bill of health from a list that's empty for want of readings.
 fn diagnosis_lines(cooler: Cooler) -> List<Text> {
+  // The rest are the causes, each once, and in the order of their ranking.
+  claim result.size >= 1 and result[1..] == cooler.diagnose().map(finding_line)
+
   read_at: Text = if cooler.evidence.run is some(run) { clock(run.at) } else { "never" }
   var lines: List<Text> = ["gauges_read={read_at}"]
-  for finding in cooler.diagnose() {
-    rank = "cause={finding.cause.name} score={finding.score}"
-    lines.push("{rank} seen={clock(finding.seen_at)} why={finding.reason}")
-  }
+  lines + cooler.diagnose().map(finding_line)
+}
 
-  lines
+fn finding_line(finding: Finding) -> Text {
+  rank = "cause={finding.cause.name} score={finding.score}"
+  "{rank} seen={clock(finding.seen_at)} why={finding.reason}"
 }
 
 fn defrost_line(logged: LoggedDefrost) -> Text {
