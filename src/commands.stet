@@ -37,6 +37,15 @@ pub fn run(edit cooler: Cooler, command: Command) -> Text {
     identical(cooler.controller, old cooler.controller)
   }
 
+  // **Honesty.** No command tells the diagnosis anything, and planting a fault moves no needle.
+  claim if command is not :wait(_) {
+    cooler.evidence == old cooler.evidence and cooler.defrosts == old cooler.defrosts
+  }
+
+  claim if command is :plant(_) | :repair(_) {
+    cooler.plant.sensors() == (old cooler).plant.sensors()
+  }
+
   match command {
     :wait(minutes) => {
       cooler.run(minutes * 60)

@@ -1,4 +1,6 @@
 // The whole cooler, moved on one second at a time.
+part honesty
+
 import ./alarms { Alarm, Alarms }
 import ./controller { Controller }
 import ./defrost { AlreadyDefrosting }
@@ -6,6 +8,7 @@ import ./diagnosis { Finding }
 import ./evidence { Evidence, Sample }
 import ./faults { Fault }
 import ./plant { Plant }
+import ./queries
 import ./room { NoSpace, Pounds, StockTemperature }
 import ./schedule { Defrost, Interval }
 import ./warmth { WarmRecord }

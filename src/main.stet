@@ -9,13 +9,18 @@ import tasks
 import server/listener
 import ./circuit { Circuit }
 import ./coil { Coil }
+import ./faults { Faults }
 import ./plant { Plant }
+import ./queries
 import ./state { Shared, Speed }
 import ./talk
 
 // Plant.step holds the rules for the equipment, and nothing goes around it.
 claim never uses Circuit.step except [Plant.step]
 claim never uses Coil.step except [Plant.step]
+
+// Only the physics, and the reply to FAULTS, may ask what's planted.
+claim never uses Faults.has except [Plant.step, queries.fault_line]
 
 data Options is cli.Cli {
   listen: net.Address,  // where clients connect

@@ -1,6 +1,7 @@
 // These tests run the real main on a simulated network and clock.
 import tasks
 import server/scenarios { checkpoint, send_sigterm, wait, write_bytes }
+import ./faults { Fault }
 
 with scenarios
 
@@ -177,6 +178,22 @@ test "a cause that's judged late is listed first if it scores best" {
     reply = send("a", "DIAGNOSE")
     causes = reply.lines()[2..].map(line => field(line, "cause"))
     expect causes == ["dirty_condenser", "dead_condenser_fan"]
+  })
+}
+
+test "once a fault has shown, what's planted makes no difference to the diagnosis" {
+  fault = each(Fault.all)
+  with_server(() => {
+    for request in ["PLANT {fault.name}", "DEFROST", "WAIT 180"] { _ = send("a", request) }
+    reply = send("a", "DIAGNOSE")
+    expect field(reply, "cause") == fault.name
+
+    for verb in ["REPAIR", "PLANT"] {
+      for other in Fault.all {
+        expect send("a", "{verb} {other.name}") == "OK"
+        expect send("a", "DIAGNOSE") == reply
+      }
+    }
   })
 }
 

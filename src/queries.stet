@@ -3,6 +3,7 @@ import ./alarms { Raised }
 import ./controller { Controller }
 import ./cooler { Cooler, LoggedDefrost }
 import ./diagnosis { Finding }
+import ./evidence { Evidence }
 import ./faults { Fault, Faults }
 import ./protocol { Query, Verb }
 import ./signals { Sensors }
@@ -11,12 +12,14 @@ import ./warmth { Spell, WarmRecord }
 
 // Returns the reply.
 pub fn run(cooler: Cooler, query: Query) -> Text {
-  claim if query is :diagnose { result == listing(diagnosis_lines(cooler)) }
+  claim if query is :diagnose {
+    result == listing(diagnosis_lines(cooler.evidence, cooler.diagnose()))
+  }
 
   match query {
     :status => fields(status(cooler))
     :gauges => fields(gauges(cooler.plant.sensors()))
-    :diagnose => listing(diagnosis_lines(cooler))
+    :diagnose => listing(diagnosis_lines(cooler.evidence, cooler.diagnose()))
     :defrosts => listing(cooler.defrosts.map(defrost_line))
     :faults => listing(Fault.all.map(fault => fault_line(cooler.plant.faults, fault)))
     :warm => listing(warm_lines(cooler.warmth))
@@ -79,13 +82,13 @@ fn gauges(sensors: Sensors) -> List<Text> {
 }
 
 // The first line tells a clean bill of health from a list that's empty for want of readings.
-fn diagnosis_lines(cooler: Cooler) -> List<Text> {
+fn diagnosis_lines(evidence: Evidence, findings: [Finding]) -> List<Text> {
   // The rest are the causes, each once, and in the order of their ranking.
-  claim result.size >= 1 and result[1..] == cooler.diagnose().map(finding_line)
+  claim result.size >= 1 and result[1..] == findings.map(finding_line)
 
-  read_at: Text = if cooler.evidence.run is some(run) { clock(run.at) } else { "never" }
+  read_at: Text = if evidence.run is some(run) { clock(run.at) } else { "never" }
   var lines: List<Text> = ["gauges_read={read_at}"]
-  lines + cooler.diagnose().map(finding_line)
+  lines + findings.map(finding_line)
 }
 
 fn finding_line(finding: Finding) -> Text {
