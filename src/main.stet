@@ -5,10 +5,12 @@
 
 import cli
 import net
+import shared_state
 import tasks
 import server/listener
 import ./circuit { Circuit }
 import ./coil { Coil }
+import ./cooler { Cooler }
 import ./faults { Faults }
 import ./plant { Plant }
 import ./queries
@@ -21,6 +23,10 @@ claim never uses Coil.step except [Plant.step]
 
 // Only the physics, and the reply to FAULTS, may ask what's planted.
 claim never uses Faults.has except [Plant.step, queries.fault_line]
+
+// The cooler, and so its record, is never replaced. Only a command or the clock changes it.
+claim never uses Cooler.new except [state.new]
+claim never uses shared_state.change except [talk.change, state.tick]
 
 data Options is cli.Cli {
   listen: net.Address,  // where clients connect

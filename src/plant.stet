@@ -58,6 +58,10 @@ pub fn Plant.step(edit self, outputs: Outputs, sensors: ProofOnly<Sensors>) {
 }
 
 pub fn Plant.sensors(self) -> Sensors {
+  // The probes that the rules rest on read what they're named for.
+  claim result.food == reading(@room.warmest_food())
+  claim result.coil == reading(@coil.temperature) and result.box == reading(@room.air)
+
   Sensors {
     box: reading(@room.air),
     food: reading(@room.warmest_food()),

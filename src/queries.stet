@@ -149,7 +149,11 @@ fn on_or_off(is_on: Bool) -> Str {
 }
 
 // This rounds up, so that the food never looks safer than it was.
-fn minutes(seconds: Int) -> Int { seconds.ceil_div(60) }
+fn minutes(seconds: Int) -> Int {
+  claim seconds <= result * 60 < seconds + 60
+
+  seconds.ceil_div(60)
+}
 
 expect [0, 1, 60, 61].map(minutes) == [0, 1, 1, 2]
 

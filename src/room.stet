@@ -43,6 +43,13 @@ pub type Room {
 pub fn Room.new() -> Room { Room {} }
 
 pub fn Room.warmest_food(self) -> F64 {
+  // It's the temperature of some food, and no food is warmer.
+  claim result.is_nan()
+    or result == @stored_food
+    or @deliveries.any(each => each.temperature == result)
+  claim not (@stored_food > result)
+  claim every delivery in @deliveries { not (delivery.temperature > result) }
+
   var warmest = @stored_food
   for delivery in @deliveries { warmest = max(warmest, delivery.temperature) }
   warmest

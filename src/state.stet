@@ -15,8 +15,16 @@ pub fn new() -> SharedState<Cooler> { shared_state.new(Cooler.new()) }
 pub fn keep_time(speed: Speed) {
   if speed == 0 { return }
   while tasks.sleep(1s) is :woke {
-    tasks.isolated(() => shared_state.change(Shared, (cooler, _) => cooler.run(speed))) catch why {
+    tasks.isolated(() => tick(speed)) catch why {
       Log.line("the cooler couldn't be moved on: {why}")
     }
   }
+}
+
+fn tick(seconds: Speed) {
+  shared_state.change(Shared, (cooler, _) => {
+    claim cooler.warmth.total_seconds >= old cooler.warmth.total_seconds
+
+    cooler.run(seconds)
+  })
 }

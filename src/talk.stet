@@ -56,7 +56,11 @@ fn wait(minutes: WaitMinutes) -> Text {
 }
 
 fn change(command: Command) -> Text {
-  shared_state.change(Shared, (cooler, _) => commands.run(edit cooler, command))
+  shared_state.change(Shared, (cooler, _) => {
+    claim cooler.warmth.total_seconds >= old cooler.warmth.total_seconds
+
+    commands.run(edit cooler, command)
+  })
 }
 
 // The listener calls this whenever a connection ends, unless handle_connection returned normally.
