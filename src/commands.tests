@@ -61,8 +61,10 @@ fn watch(commands: [Command]) {
         watcher.see(sensors, cooler.controller.outputs)
         expect_believable(sensors)
 
-        sensors = cooler.plant.sensors()
-        expect_currents(sensors, cooler.controller.outputs, cooler.plant.faults)
+        after = cooler.plant.sensors()
+        expect_currents(after, cooler.controller.outputs, cooler.plant.faults)
+        expect after.food >= sensors.food - 0.1  // Warm food cools slowly, and never just vanishes.
+        sensors = after
       }
     } else {
       _ = run(edit cooler, command)

@@ -26,6 +26,16 @@ fn field(reply: Str, name: Str) -> Text {
   panic("the reply has no {name}: {reply}")
 }
 
+// Reads `h:mm:ss`.
+fn seconds_in(time: Str) -> Int {
+  var seconds = 0
+  for part in time.split(':') {
+    seconds = seconds * 60 + (part.to_int() else panic("not a time"))
+  }
+
+  seconds
+}
+
 test "clients share one cooler" {
   with_server(() => {
     expect field(send("a", "STATUS"), "time") == "0:00:00"
@@ -128,6 +138,30 @@ test "warm stock is on the record while it cools, and afterward" {
     total = field(send("a", "WAIT 300"), "warm_minutes")
     expect field(send("a", "WARM"), "ongoing") == "no"
     expect field(send("a", "WAIT 60"), "warm_minutes") == total
+    expect field(send("a", "WARM"), "warm_minutes") == total and total != "0"
+  })
+}
+
+test "the warm minutes outlast their alarm, and the list of spells" {
+  with_server(() => {
+    var warm_seconds = 0
+    for _ in 0..60 {
+      for request in ["STOCK 1 45", "WAIT 180", "ACK ALL"] {
+        expect send("a", request).starts_with("OK")
+      }
+
+      spells = send("a", "WARM")
+      latest = spells.lines().last() else panic("there was no reply")
+      warm_seconds += seconds_in(field(latest, "lasted"))
+    }
+
+    expect send("a", "ALARMS") == "OK 0"
+    record = send("a", "WARM")
+    expect record.starts_with("OK 51\n")
+
+    total = field(record, "warm_minutes")
+    expect total == "{warm_seconds.ceil_div(60)}"
+    expect field(send("a", "STATUS"), "warm_minutes") == total
   })
 }
 

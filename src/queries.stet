@@ -16,6 +16,9 @@ pub fn run(cooler: Cooler, query: Query) -> Text {
     result == listing(diagnosis_lines(cooler.evidence, cooler.diagnose()))
   }
 
+  claim if query is :status { result == fields(status(cooler)) }
+  claim if query is :warm { result == listing(warm_lines(cooler.warmth)) }
+
   match query {
     :status => fields(status(cooler))
     :gauges => fields(gauges(cooler.plant.sensors()))
@@ -29,6 +32,8 @@ pub fn run(cooler: Cooler, query: Query) -> Text {
 }
 
 fn status(cooler: Cooler) -> List<Text> {
+  claim result.has(warm_total(cooler.warmth))
+
   sensors = cooler.plant.sensors()
   outputs = cooler.controller.outputs
   [
@@ -44,7 +49,7 @@ fn status(cooler: Cooler) -> List<Text> {
     "heater={on_or_off(outputs.heater)}",
     "valve={Reading.units(outputs.valve)}",
     "defrost_in={clock(cooler.controller.defroster.due_in())}",
-    "warm_minutes={minutes(cooler.warmth.total_seconds)}",
+    warm_total(cooler.warmth),
     "ringing={cooler.alarms.raised.count(raised => not raised.is_acknowledged)}",
   ]
 }
@@ -112,10 +117,18 @@ fn fault_line(faults: Faults, fault: Fault) -> Text {
 }
 
 fn warm_lines(record: WarmRecord) -> List<Text> {
-  var lines: List<Text> = ["warm_minutes={minutes(record.total_seconds)}"]
+  claim result.first() == warm_total(record)
+
+  var lines: List<Text> = [warm_total(record)]
   for spell in record.past { lines.push("{spell_line(spell)} ongoing=no") }
   if record.current is some(spell) { lines.push("{spell_line(spell)} ongoing=yes") }
   lines
+}
+
+fn warm_total(record: WarmRecord) -> Text {
+  claim result == "warm_minutes={(record.total_seconds + 59).floor_div(60)}"
+
+  "warm_minutes={minutes(record.total_seconds)}"
 }
 
 fn spell_line(spell: Spell) -> Text {

@@ -26,6 +26,19 @@ test "a small warm delivery isn't hidden by the cold food around it" {
   expect room.warmest_food() > 65.0
 }
 
+test "a delivery stays on the probe until it has cooled, even under a later and colder one" {
+  var room = Room.new()
+  room.add_stock(10, 70)
+  room.add_stock(10, 33)
+  for _ in 0..24 * 3_600 {
+    before = room.warmest_food()
+    room.step(Drawn { heat: 2_500.0 }, Faults.new())
+    expect (room.warmest_food() - before).abs() < 0.06
+  }
+
+  expect room.deliveries.is_empty()
+}
+
 test "the shelves take 2,000 pounds or 20 deliveries, and clear once those have settled" {
   var room = Room.new()
   (count, pounds): (Int, Pounds) = each((2, 1_000), (20, 1))
