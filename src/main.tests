@@ -96,6 +96,11 @@ test "when two clients want the last of the shelf space at once, one gets it" {
   })
 }
 
+// A status's mode, and then whether the compressor, the fans and the heater are on.
+fn switches(status: Str) -> Text {
+  ["mode", "compressor", "fans", "heater"].map(name => field(status, name)).join(" ")
+}
+
 test "a defrost goes through its modes, and is logged" {
   with_server(() => {
     expect send("a", "DEFROSTS") == "OK 0"
@@ -104,13 +109,50 @@ test "a defrost goes through its modes, and is logged" {
     expect field(send("a", "WAIT 1"), "heater") == "on"
     expect send("b", "DEFROST") == "ERR defrosting"
 
-    var modes = List.filled_by(8, _ => field(send("a", "WAIT 1"), "mode"))
-    modes.dedup()
-    expect modes == ["defrosting", "dripping", "fan_delay", "cooling"]
+    var stages = List.filled_by(8, _ => switches(send("a", "WAIT 1")))
+    stages.dedup()
+    expect stages == [
+      "defrosting off off on",
+      "dripping off off off",
+      "fan_delay on off off",
+      "cooling on on off",
+    ]
 
     log = send("a", "DEFROSTS")
     expect log.starts_with("OK 1\n")
     expect field(log, "started_by") == "mechanic" and field(log, "ended_by") == "temperature"
+  })
+}
+
+test "a compressor that's resting or tripped is shown as off, with the reason" {
+  with_server(() => {
+    while field(send("a", "WAIT 1"), "mode") == "cooling" {}
+    expect switches(send("a", "STATUS")) == "idle off off off"
+
+    expect send("a", "STOCK 2000 165") == "OK"
+    expect switches(send("a", "WAIT 1")) == "resting off off off"
+
+    expect send("a", "PLANT dead_condenser_fan") == "OK"
+    var stages = List.filled_by(10, _ => switches(send("a", "WAIT 1")))
+    stages.dedup()
+    expect stages == ["resting off off off", "cooling on on off", "high_pressure off off off"]
+  })
+}
+
+test "a defrost that times out is logged so, and the next one comes after two hours of running" {
+  with_server(() => {
+    expect field(send("a", "STATUS"), "defrost_in") == "4:00:00"
+    expect field(send("a", "WAIT 5"), "defrost_in") == "3:55:01"
+    for request in ["PLANT dead_heater", "DEFROST"] { expect send("a", request) == "OK" }
+    expect field(send("a", "WAIT 31"), "defrost_in") == "2:00:00"
+    expect send("a", "DEFROSTS")
+      == "OK 1\nended=0:35:00 started_by=mechanic took=0:30:00 ended_by=time_limit next_after=2:00:00"
+
+    expect send("a", "REPAIR dead_heater") == "OK"
+    _ = send("a", "WAIT 360")
+    log = send("a", "DEFROSTS")
+    next = log.lines()[2]
+    expect field(next, "started_by") == "schedule" and field(next, "ended_by") == "temperature"
   })
 }
 
