@@ -201,6 +201,51 @@ test "the door's alarm rings after ten minutes" {
   expect cooler.has_raised(:door_open)
 }
 
+test "shutting the door starts its ten minutes again" {
+  var cooler = Cooler.new()
+  for _ in 0..2 {
+    cooler.move_door(true)
+    cooler.run(9 * minute)
+    cooler.move_door(false)
+    cooler.run(1)
+  }
+
+  expect not cooler.has_raised(:door_open)
+}
+
+test "short warm spells add up on the record, but don't ring the food's alarm" {
+  var cooler = Cooler.new()
+  for _ in 0..3 {
+    cooler.add_stock(1, 70)
+    cooler.run(20 * minute)
+    cooler.plant.room = room.Room.new()  // No delivery cools that fast, so take it out.
+    cooler.run(minute)
+  }
+
+  expect cooler.warmth.total_seconds == 60 * minute and not cooler.has_raised(:food_warm)
+}
+
+test "a pressure switch raises only its own alarm" {
+  (faults, alarm): (List<Fault>, Alarm) = each(
+    ([:dead_condenser_fan], :high_pressure),
+    ([:low_refrigerant, :restricted_drier], :low_pressure),
+  )
+  var cooler = with_faults(faults)
+  while cooler.controller.cutout is none { cooler.step() }
+  expect cooler.alarms.raised.map(raised => raised.alarm) == [alarm]
+}
+
+test "a timeout's alarm is active until a defrost ends by temperature" {
+  var cooler = with_faults([:dead_heater])
+  for is_active in [true, false] {
+    cooler.request_defrost()
+    cooler.run(hour)
+    expect cooler.alarms.raised.map(raised => (raised.alarm, raised.is_active))
+      == [(:defrost_timeout, is_active)]
+    cooler.repair_fault(:dead_heater)
+  }
+}
+
 test "faults raise their alarms within a day" {
   cases: List<(List<Fault>, Alarm)> = [
     ([:dead_condenser_fan], :high_pressure),

@@ -169,6 +169,17 @@ test "a fault is planted, listed and repaired" {
   })
 }
 
+test "repairing one fault leaves the others" {
+  with_server(() => {
+    for request in ["PLANT dead_heater", "PLANT torn_gasket", "REPAIR dead_heater"] {
+      expect send("a", request) == "OK"
+    }
+
+    listed = send("a", "FAULTS")
+    expect listed.lines().filter(line => line.ends_with("yes")) == ["fault=torn_gasket planted=yes"]
+  })
+}
+
 test "warm stock is on the record while it cools, and afterward" {
   with_server(() => {
     expect send("a", "WARM") == "OK 1\nwarm_minutes=0"
@@ -221,6 +232,20 @@ test "acknowledging the food's alarm leaves its warm minutes, and they go on cou
 
     status = send("a", "WAIT 20")
     expect field(status, "warm_minutes") == "60" and field(status, "ringing") == "0"
+  })
+}
+
+test "acknowledging the door's alarm leaves the food's ringing" {
+  with_server(() => {
+    for request in ["STOCK 100 70", "DOOR OPEN"] { expect send("a", request) == "OK" }
+    expect field(send("a", "WAIT 30"), "ringing") == "2"
+    expect send("a", "ACK door_open") == "OK"
+    expect send("a", "ALARMS")
+      == [
+        "OK 2",
+        "alarm=door_open raised=0:10:00 active=yes acknowledged=yes",
+        "alarm=food_warm raised=0:30:00 active=yes acknowledged=no",
+      ].join("\n")
   })
 }
 
@@ -303,6 +328,16 @@ test "a line that isn't a command closes the connection, and the lines after it 
 
 test "a line that's too long is refused" {
   with_server(() => { expect send("a", "STATUS".pad_end(257)) == "ERR too_long" })
+}
+
+test "a connection is closed after 15 idle minutes, and no sooner" {
+  with_server(() => {
+    expect send("a", "STATUS").starts_with("OK")
+    wait(14m + 50s)
+    expect not write_bytes("a", "", 1s).is_closed()
+    wait(20s)
+    expect write_bytes("a", "", 1s).is_closed()
+  })
 }
 
 test "a shutdown doesn't wait for an idle client, or for the clock" {
