@@ -33,6 +33,7 @@ pub fn run(edit cooler: Cooler, command: Command) -> Text {
       and cooler.controller.defroster.run_seconds == was.run_seconds
   }
 
+  claim if command is not :defrost { Cooler.request_defrost never called }
   claim if command is not :wait(_) | :defrost {
     identical(cooler.controller, old cooler.controller)
   }

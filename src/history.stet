@@ -1,5 +1,5 @@
-// The rules that protect the equipment, in terms of what it has really been given. This is for
-// proofs only, and knows nothing of the controller.
+// What the equipment has really been given, which Plant.step states its rules in terms of. This is
+// for proofs only, and knows nothing of the controller.
 import ./signals { Outputs, Sensors }
 
 // What a recorder on the equipment's wires and probes would know, after any number of seconds.

@@ -10,6 +10,7 @@ import tasks
 import server/listener
 import ./circuit { Circuit }
 import ./coil { Coil }
+import ./commands
 import ./cooler { Cooler }
 import ./faults { Faults }
 import ./plant { Plant }
@@ -21,10 +22,14 @@ import ./talk
 claim never uses Circuit.step except [Plant.step]
 claim never uses Coil.step except [Plant.step]
 
+// Only a command asks for a defrost in the mechanic's name.
+claim never uses Cooler.request_defrost except [commands.run]
+
 // Only the physics, and the reply to FAULTS, may ask what's planted.
 claim never uses Faults.has except [Plant.step, queries.fault_line]
 
-// The cooler, and so its record, is never replaced. Only a command or the clock changes it.
+// No second cooler is made, with a clean record. Only a command or the clock changes the first, and
+// each of those claims that the record doesn't shrink.
 claim never uses Cooler.new except [state.new]
 claim never uses shared_state.change except [talk.change, state.tick]
 
