@@ -59,30 +59,72 @@ The errors are `usage`, `no_space` (for stock), `defrosting` and `not_raised` (f
 
 ## What's proved
 
-For any sensor readings:
-- The defrost heater and the compressor never run together.
+These hold after any commands, with any faults, and whatever the sensors read.
+
+**The equipment.** These are about what the compressor, the fans and the heater are really given. The
+controller is proved to decide once a second from the true readings, and the equipment to get just what
+it decided.
+- The defrost heater never runs with the compressor or the fans.
 - Once the heater has run, the fans stay off until the compressor is running and the coil reads 30 °F
-  or less, and then they start.
-- The heater stays on until the coil reads 50 °F or 30 minutes have passed, and no longer.
+  or less, and then they start. At other times they run just when the compressor does.
+- The heater stays on until the coil reads 50 °F or 30 minutes have passed, and no longer. The coil then
+  drips for two minutes with everything off, and the defrost is over.
 - A compressor that has stopped rests for five minutes before it starts again. It doesn't run at
   425 psig of head or more, at 5 psig of suction or less, or with the box at 35 °F or below.
 - It does run when the box is at 38 °F or above, if it has rested, no defrost is under way, the head is
   at most 300 psig and the suction is at least 30.
-- A defrost of over 15 minutes shortens the interval, and a shorter scheduled one that ends by
-  temperature lengthens it, within 2 to 16 hours of running time. One that times out sets it to 2 hours,
-  and a mechanic's never lengthens it.
-- Each second in which the food's probe reads above 41 °F is added to the warm total, and no command
-  reduces it. No command but `WAIT` changes that record at all, switches an output, or resets the rest,
-  the heater's time limit or the fan delay.
-- The ranking of causes puts higher scores first.
+- No command but `WAIT` moves the clock, switches an output, or resets the rest, the heater's time limit
+  or the fan delay.
+
+The proof stops at the simulated parts. What they do with their power is only tested.
+
+**Defrosts.**
+- A defrost starts exactly when `DEFROST` has been accepted, or the compressor has run for the whole
+  interval since the last one.
+- Each is logged with the time that the heater was on. It's logged as a timeout exactly when the coil
+  still read under 50 °F, and as the mechanic's exactly when `DEFROST` was accepted for it.
+- A defrost of over 15 minutes shortens the interval, and a shorter scheduled one lengthens it, within
+  2 to 16 hours of running time. One that times out sets it to 2 hours. A short one never shortens it,
+  a mechanic's never lengthens it, and nothing but a defrost's end changes it.
+
+The proof stops at the log's newest entry. Keeping the older ones and wording `DEFROSTS` are only tested.
+
+**The food's record.**
+- The warm total is exactly the number of seconds in which the food's probe read above 41 °F, and that
+  probe reads the warmest food in the box.
+- Nothing that the server does reduces it, and no command but `WAIT` changes that record at all.
+- The `warm_minutes` of `STATUS` and `WARM` is that total, rounded up.
+
+That a delivery stays in the box until it has cooled, the probe's rounding to a tenth of a degree, and
+the list of spells are only tested.
+
+**The diagnosis.**
+- It never comes from knowing what was planted. Two coolers whose instruments have read the same, and
+  that were asked for the same defrosts, give the same reply to `DIAGNOSE`, whatever faults or frost they
+  have. Planting or repairing a fault changes no reading until time passes. src/honesty.stet proves this
+  for each second and for the reply.
+- The compiler also refuses any call of `Faults.has`, which says whether a fault is planted, outside the
+  physics and `FAULTS`.
+- `DIAGNOSE` lists its causes with higher scores first, and a tie always goes the same way.
+
+Which causes are found, and their scores, are only tested.
+
+All of these stop short of the network: parsing a request, splitting a long `WAIT` into hours, joining a
+reply's parts and sending it are only tested.
+
+## What's checked as it runs
+
+That the simulation's numbers stay finite and fit their types. The proofs are about the seconds that
+finish. If one didn't, that request's connection would close or that tick of the clock would be lost, and
+its unfinished change to the cooler would be dropped. No test has seen that happen.
 
 ## What's only tested
 
-- The physics, and so the readings themselves, including that the probe follows the warmest food. The
-  model is a simple one. Its pressures are tested against a chart and its faults against their usual
-  symptoms, but it hasn't been compared with a real cooler.
-- That the valve holds the superheat, that a defrost starts when it's due and its drip ends, and that
-  the learned interval settles.
+- The physics, and so the readings themselves. The model is a simple one. Its pressures are tested
+  against a chart, its currents against what's switched on, and its faults against their usual symptoms,
+  but it hasn't been compared with a real cooler.
+- That the valve holds the superheat, that the learned interval settles, and that a pressure switch
+  stays open until the pressure has come well back.
 - That the diagnosis is right. Each fault alone is ranked first, and in the first hour of each of the
   256 mixes of faults, a sound part never is. Its thresholds suit this simulated unit only.
-- The alarms, the list of warm spells, the real-time clock, and parsing requests and wording replies.
+- The alarms, the real-time clock, clients that act at once, and the rest of each reply.
