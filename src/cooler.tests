@@ -341,3 +341,15 @@ test "an iced coil is ranked under the dead heater that caused it, and first onc
   while cooler.controller.outputs.heater { cooler.step() }
   expect cooler.causes().first() == "iced_coil"
 }
+
+test "mending a fan while the compressor runs doesn't put the blame on its coil" {
+  (fan, sound): (Fault, Str) =
+    each((:dead_condenser_fan, "dirty_condenser"), (:dead_evaporator_fan, "iced_coil"))
+  var cooler = Cooler.new()
+  cooler.run(4 * minute)
+  cooler.plant_fault(fan)
+  cooler.run(2 * minute)
+  cooler.repair_fault(fan)
+  cooler.run(10)
+  expect cooler.causes().first() != sound
+}
