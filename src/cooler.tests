@@ -353,3 +353,19 @@ test "mending a fan while the compressor runs doesn't put the blame on its coil"
   cooler.run(10)
   expect cooler.causes().first() != sound
 }
+
+type Pause = Int where 1 <= it <= 20 * minute
+
+// The readings swing for some minutes after a part breaks or is mended, and that's when a mechanic
+// looks. The times are too short for the coil to ice up.
+test "whenever a fault comes and goes, no other cause is ever ranked first" (pauses: [Pause; 4]) {
+  fault = each(Fault.all)
+  var cooler = Cooler.new()
+  for turn, pause in pauses {
+    if turn % 2 == 1 { cooler.plant_fault(fault) } else { cooler.repair_fault(fault) }
+    for _ in 0..pause {
+      cooler.run(1)
+      if cooler.causes().first() is some(first) { expect first == fault.name }
+    }
+  }
+}
