@@ -37,7 +37,8 @@
 - An acknowledged alarm is quiet until its trouble has ended and come back.
 - A fault is all or nothing. Planting one twice, or repairing one that isn't there, does nothing.
 - The diagnosis lags a fault and its repair. It needs four steady minutes of running or a pressure trip
-  for the gauges, a defrost for the heater, and a whole off cycle with cold food for the gasket.
+  for the gauges, a defrost for the heater, and a whole off cycle with cold food for the gasket. A jump
+  in any current, or in the liquid's temperature after the drier, starts the four minutes again.
 - Causes that score under 20 aren't listed, and one fault can hide another until it's repaired.
 - Other clients' commands can fall between the hours of a long `WAIT`.
 - Blank lines are ignored, and a connection that's idle for 15 minutes is closed.

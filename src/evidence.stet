@@ -1,9 +1,13 @@
-// What the instruments have shown. Gauges say little while the compressor is stopped or has only
-// just started, so this keeps the latest reading of each kind that's worth judging.
+// What the instruments have shown. Gauges say little while the compressor is stopped, or just after
+// a change, so this keeps the latest reading of each kind that's worth judging.
 import ./signals { Outputs, Sensors }
 import ./units { Reading }
 
 const settling_seconds = 240
+
+// In a settled run, no current or liquid temperature moves this far in a second.
+const jump_amps: Reading = 0.4
+const jump_degrees: Reading = 0.4
 
 // An off cycle is timed over the thermostat's band. Warmer food would heat the air by itself.
 const warm_up_from: Reading = 35.0
@@ -20,7 +24,7 @@ pub type Evidence {
   pub readonly heating: Sample? = none,  // from a defrost
   pub readonly warm_up: WarmUp? = none,
   steady_seconds: Int = 0,
-  were_fans_on: Bool = false,
+  previous: Sensors? = none,
   warming_since: Int? = none,
 }
 
@@ -29,13 +33,23 @@ pub fn Evidence.new() -> Evidence { Evidence {} }
 // `sample.outputs` are those of the second that led to its readings.
 pub fn Evidence.observe(edit self, sample: Sample, has_tripped: Bool) {
   outputs = sample.outputs
-  is_steady = outputs.compressor and outputs.fans == @were_fans_on
+  is_steady =
+    outputs.compressor and @previous is some(previous) and not has_jumped(previous, sample.sensors)
   @steady_seconds = if is_steady { @steady_seconds + 1 } else { 0 }
-  @were_fans_on = outputs.fans
+  @previous = sample.sensors
 
   if @steady_seconds >= settling_seconds or (outputs.compressor and has_tripped) { @run = sample }
   if outputs.heater { @heating = sample }
   @time_warm_up(sample)
+}
+
+// These move at once when a part starts, stops, breaks or is mended. The pressures take minutes to
+// follow, and until then the mix of old and new looks like some other fault.
+fn has_jumped(before: Sensors, after: Sensors) -> Bool {
+  (after.compressor_amps - before.compressor_amps).abs() >= jump_amps
+    or (after.condenser_fan_amps - before.condenser_fan_amps).abs() >= jump_amps
+    or (after.evaporator_amps - before.evaporator_amps).abs() >= jump_amps
+    or (after.drier_outlet - before.drier_outlet).abs() >= jump_degrees
 }
 
 fn Evidence.time_warm_up(edit self, sample: Sample) {

@@ -38,3 +38,19 @@ test "a warm-up is timed only if nothing but the walls and the shut door warmed 
   evidence.see(600, Sensors { ..running, box: 38.0 }, Outputs {})
   expect evidence.warm_up?.seconds == expected
 }
+
+test "a jump in a current or at the drier starts the four minutes again, and the old gauges stay" {
+  changed = each(
+    Sensors { ..running, compressor_amps: 5.1 },
+    Sensors { ..running, condenser_fan_amps: 0.0 },
+    Sensors { ..running, evaporator_amps: 0.0 },
+    Sensors { ..running, drier_outlet: 94.4 },
+  )
+  var evidence = Evidence.new()
+  for at in 0..300 { evidence.see(at, running, cooling) }
+  for at in 300..540 { evidence.see(at, changed, cooling) }
+  expect evidence.run?.at == 299
+
+  evidence.see(540, changed, cooling)
+  expect evidence.run?.at == 540
+}
