@@ -129,6 +129,15 @@ test "a restricted drier: the same, but with subcooling, and a cold drier" {
   expect gauges.liquid_line - gauges.drier_outlet > 5.0
 }
 
+test "when a starved compressor stops, the suction line gets no warmer than the box" {
+  var cooler = with_faults([:low_refrigerant])
+  cooler.run(hour)
+  cooler.request_defrost()
+  cooler.run(15)
+  sensors = cooler.plant.sensors()
+  expect sensors.suction_line <= sensors.box
+}
+
 test "a weak compressor: high suction, low head and low amps" {
   gauges = gauges_with(:weak_compressor)
   expect gauges.suction > 68.0 and gauges.head < 225.0 and gauges.compressor_amps < 3.0
