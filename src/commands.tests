@@ -42,6 +42,12 @@ fn expect_believable(sensors: Sensors) {
   expect 0.0 <= sensors.compressor_amps < 15.0
 }
 
+// Heat only flows downhill, so no pipe moves past everything that could have warmed or cooled it.
+fn expect_heat_flow(before: Sensors, after: Sensors) {
+  expect after.suction_line <= max(before.suction_line, max(before.box, before.coil))
+  expect after.liquid_line >= after.condenser_air
+}
+
 // A clamp meter shows what really runs, which has to be what the watcher was told, unless it's
 // dead.
 fn expect_currents(sensors: Sensors, outputs: Outputs, faults: Faults) {
@@ -62,6 +68,7 @@ fn watch(commands: [Command]) {
         expect_believable(sensors)
 
         after = cooler.plant.sensors()
+        expect_heat_flow(sensors, after)
         expect_currents(after, cooler.controller.outputs, cooler.plant.faults)
         expect after.food >= sensors.food - 0.1  // Warm food cools slowly, and never just vanishes.
         sensors = after
@@ -96,6 +103,11 @@ test "the rules hold under the greatest load, with any mix of faults" {
   }
 
   watch(commands + [:wait(40), :defrost, :wait(50)])
+}
+
+test "the rules hold when any two faults come in the middle of a run" {
+  (first, second) = (each(Fault.all), each(Fault.all))
+  watch([:wait(8), :plant(first), :wait(2), :plant(second), :wait(15)])
 }
 
 test "the rules hold through two weeks of ice and one more fault" {
