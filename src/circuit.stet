@@ -57,6 +57,7 @@ pub fn Circuit.step(
 ) -> F64 {
   suction = saturation_pressure(@evaporating)
   head = saturation_pressure(@condensing)
+  warmest_vapor = max(@suction_line(), coil_outlet)
   heat_per_pound = 50.0 - 0.4 * (@liquid_line() - 95.0)
 
   fed = F64(outputs.valve) / 1_000.0 * valve_size * (head - suction).sqrt() * liquid_supply(faults)
@@ -84,6 +85,10 @@ pub fn Circuit.step(
   superheat = max(coil_outlet - @evaporating, 0.0) * (1.0 - (5.0 * (@wet_share - 1.0)).exp())
   follow(edit @superheat, superheat)
   follow(edit @subcooling, subcooling(@condensing - condenser_air, faults))
+
+  // Those two lag behind the pressures, which mustn't carry a pipe past what warms or cools it.
+  @superheat = min(@superheat, max(warmest_vapor - @evaporating, 0.0))
+  @subcooling = min(@subcooling, @condensing - condenser_air)
 
   // Liquid that's forced through a blockage begins to boil there, and cools.
   is_drier_cold = outputs.compressor and faults.has(:restricted_drier)
