@@ -34,6 +34,12 @@ fn main() {
   ask(mechanic, "WAIT 1440", "OK time=2448:00:00")
   ask(mechanic, "STATUS".pad_end(256), "OK time=2448:00:00")
 
+  // A script sends all of its requests at once, and is answered as it goes. They take seconds.
+  script = net.connect("127.0.0.1", port)
+  ask(script, "STATUS{"\nWAIT 1440".repeat(100)}", "OK time=2448:00:00")
+  mechanic.add("STATUS\n".bytes)
+  if next_reply(mechanic).starts_with("OK time=4848:") { panic("a reply was held to the end") }
+
   if exec.stop(server, :term, 10s) is not :exited(0) { panic("the server didn't stop cleanly") }
 }
 
@@ -43,6 +49,10 @@ fn ask(client: net.Conn, request: Str, expected: Str) {
 }
 
 fn check_reply(client: net.Conn, expected: Str) {
-  reply = (client.next() else panic("the server closed the connection")).utf8_lossy()
+  reply = next_reply(client)
   if not reply.contains(expected) { panic("expected {expected}, but got {reply}") }
+}
+
+fn next_reply(client: net.Conn) -> Text {
+  (client.next() else panic("the server closed the connection")).utf8_lossy()
 }
