@@ -32,6 +32,7 @@ pub fn handle_connection(edit connection: listener.Connection) {
     }
 
     connection.send("{reply}\n")
+    connection.flush()  // Otherwise it's held for the replies after it, which may be long WAITs.
   }
 }
 
