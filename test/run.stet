@@ -40,7 +40,12 @@ fn main() {
   mechanic.add("STATUS\n".bytes)
   if next_reply(mechanic).starts_with("OK time=4848:") { panic("a reply was held to the end") }
 
-  if exec.stop(server, :term, 10s) is not :exited(0) { panic("the server didn't stop cleanly") }
+  // A shutdown doesn't wait for 400 days to be worked through.
+  for _ in 0..300 { clients.push(net.connect("127.0.0.1", port)) }
+  for client in clients { ask(client, "STATUS", "OK time=") }
+  for client in clients { client.add("WAIT 1440\n".bytes) }
+  ask(mechanic, "STATUS", "OK time=")  // By now they're under way.
+  if exec.stop(server, :term, 8s) is not :exited(0) { panic("the server didn't stop cleanly") }
 }
 
 fn ask(client: net.Conn, request: Str, expected: Str) {
