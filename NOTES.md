@@ -40,5 +40,6 @@
   for the gauges, a defrost for the heater, and a whole off cycle with cold food for the gasket. A jump
   in any current, or in the liquid's temperature after the drier, starts the four minutes again.
 - Causes that score under 20 aren't listed, and one fault can hide another until it's repaired.
-- Other clients' commands can fall between the hours of a long `WAIT`.
+- Other clients' commands can fall between the hours of a long `WAIT`. One that can't finish in a
+  shutdown's four seconds gets no reply.
 - Blank lines are ignored, and a connection that's idle for 15 minutes is closed.

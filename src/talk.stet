@@ -23,7 +23,7 @@ pub fn handle_connection(edit connection: listener.Connection) {
     line = connection.read_line(max_line_size)
     if line.trim().is_empty() { continue }
 
-    reply = respond(protocol.parse(line)) catch e {
+    reply = respond(protocol.parse(line)) catch protocol.ParseError(e) {
       match e {
         // The client may be speaking another protocol, so its later lines mustn't run as commands.
         :unknown => return connection.send("ERR unknown (connect again, and try HELP)\n")
@@ -44,13 +44,14 @@ fn respond(request: Request) -> Text {
   }
 }
 
-// A long wait goes an hour at a time, so that other clients are served meanwhile.
+// A long wait goes an hour at a time, so that other clients are served meanwhile. When a shutdown
+// runs out of time, the wait is given up, since nothing of the cooler is saved.
 fn wait(minutes: WaitMinutes) -> Text {
   var minutes_left = minutes
   while minutes_left > 60 {
     _ = change(:wait(60))
     minutes_left -= 60
-    _ = tasks.yield_now()  // Even in a shutdown, the rest takes only milliseconds.
+    if not tasks.yield_now() { fail listener.EndReason.draining }
   }
 
   change(:wait(minutes_left))
