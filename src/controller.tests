@@ -56,6 +56,20 @@ test "a pressure switch stops the compressor until the pressure has come well ba
   expect controller.outputs.compressor
 }
 
+test "one pressure switch opening doesn't reset the other" {
+  high = Sensors { ..running, head: 425.0 }
+  low = Sensors { ..running, head: 400.0, suction: 5.0 }
+  (first, second, not_yet) = each(
+    (high, low, Sensors { ..running, head: 400.0 }),
+    (low, Sensors { ..high, suction: 10.0 }, Sensors { ..running, suction: 10.0 }),
+  )
+  var controller = Controller.new()
+  controller.run(1, first)
+  controller.run(1, second)
+  controller.run(3_600, not_yet)
+  expect not controller.outputs.compressor
+}
+
 fn defrosting() -> Controller {
   var controller = Controller.new()
   controller.run(60, running)
