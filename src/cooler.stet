@@ -38,6 +38,8 @@ pub type Cooler {
   claim @plant.history.stopped_seconds == @controller.rest_seconds
   claim @plant.history.heater_seconds == @controller.defroster.heater_seconds
   claim @plant.history.is_coil_wet == @controller.are_fans_held
+  claim @plant.history.is_head_high == (@controller.cutout == :high_pressure)
+  claim @plant.history.is_suction_low == (@controller.cutout == :low_pressure)
 
   // The clock and the food's record count every second that the equipment has lived through.
   claim @plant.history.seconds == @seconds

@@ -45,6 +45,10 @@ pub fn Plant.step(edit self, outputs: Outputs, sensors: ProofOnly<Sensors>) {
     sensors.head < 425.0 and sensors.suction > 5.0 and sensors.box > 35.0
   }
 
+  // After such a pressure, it stays off until that has come well back.
+  proved require if outputs.compressor and @history.is_head_high { sensors.head <= 300.0 }
+  proved require if outputs.compressor and @history.is_suction_low { sensors.suction >= 30.0 }
+
   // Each part gets just what was checked here.
   claim before Circuit.step(_, given) { given == outputs }
   claim before Coil.step(_, given) { given == outputs }
