@@ -17,13 +17,13 @@ const high_reset: Reading = 300.0
 const low_trip: Reading = 5.0
 const low_reset: Reading = 30.0
 
-// A pressure switch that has opened. Each one resets by itself.
-pub type Cutout = high_pressure | low_pressure
-
 pub type Controller {
   pub readonly outputs: Outputs = Outputs {},
   pub readonly wants_cooling: Bool = false,
-  pub readonly cutout: Cutout? = none,
+
+  // Whether each pressure switch is open. They reset by themselves.
+  pub readonly is_head_high: Bool = false,
+  pub readonly is_suction_low: Bool = false,
 
   // How long the compressor has been stopped. A new one has rested.
   pub readonly rest_seconds: Int = min_rest_seconds,
@@ -51,6 +51,8 @@ pub type Controller {
 
 pub fn Controller.new() -> Controller { Controller {} }
 
+pub fn Controller.has_tripped(self) -> Bool { @is_head_high or @is_suction_low }
+
 pub fn Controller.request_defrost(edit self) fails AlreadyDefrosting {
   // Asking switches nothing, and resets no timer.
   claim identical(self, Controller { ..old self, defroster: @defroster })
@@ -71,6 +73,12 @@ pub fn Controller.step(edit self, sensors: Sensors) -> Defrost? {
 
   // It never runs at a pressure that would damage it.
   claim if @outputs.compressor { sensors.head < 425.0 and sensors.suction > 5.0 }
+
+  // Each pressure switch goes by its own gauge alone, and stops the compressor while it's open.
+  claim @is_head_high == (sensors.head >= 425.0 or (old @is_head_high and sensors.head > 300.0))
+  claim @is_suction_low
+    == (sensors.suction <= 5.0 or (old @is_suction_low and sensors.suction < 30.0))
+  claim if @is_head_high or @is_suction_low { not @outputs.compressor }
 
   // It does run when the box is warm and nothing forbids it, and it doesn't freeze the food.
   spec may_run = old @outputs.compressor or old @rest_seconds >= 300
@@ -140,9 +148,16 @@ pub fn Controller.step(edit self, sensors: Sensors) -> Defrost? {
   heater = @defroster.phase is :heating
 
   @wants_cooling = if @wants_cooling { sensors.box > cut_out } else { sensors.box >= cut_in }
-  @cutout = next_cutout(@cutout, sensors)
+  @is_head_high = if @is_head_high { sensors.head > high_reset } else { sensors.head >= high_trip }
+  @is_suction_low = if @is_suction_low {
+    sensors.suction < low_reset
+  } else {
+    sensors.suction <= low_trip
+  }
+
   has_rested = @outputs.compressor or @rest_seconds >= min_rest_seconds
-  compressor = @wants_cooling and has_rested and @cutout is none and @defroster.phase is :waiting
+  is_tripped = @is_head_high or @is_suction_low
+  compressor = @wants_cooling and has_rested and not is_tripped and @defroster.phase is :waiting
   @rest_seconds = if compressor { 0 } else { @rest_seconds + 1 }
   if not compressor { @valve = Valve.new() }
 
@@ -167,13 +182,4 @@ spec fn has_learned(was: Defroster, next: Int, has_timed_out: Bool) -> Bool {
   if was.heater_seconds > 900 { return next < was.interval or next == 7_200 }
   if was.heater_seconds == 900 or is_mechanics { return next == was.interval }
   next > was.interval or next == 57_600
-}
-
-fn next_cutout(cutout: Cutout?, sensors: Sensors) -> Cutout? {
-  if sensors.head >= high_trip { return :high_pressure }
-  if sensors.suction <= low_trip { return :low_pressure }
-  match try cutout {
-    :high_pressure => if sensors.head > high_reset { cutout } else { none }
-    :low_pressure => if sensors.suction < low_reset { cutout } else { none }
-  }
 }

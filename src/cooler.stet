@@ -38,8 +38,8 @@ pub type Cooler {
   claim @plant.history.stopped_seconds == @controller.rest_seconds
   claim @plant.history.heater_seconds == @controller.defroster.heater_seconds
   claim @plant.history.is_coil_wet == @controller.are_fans_held
-  claim @plant.history.is_head_high == (@controller.cutout == :high_pressure)
-  claim @plant.history.is_suction_low == (@controller.cutout == :low_pressure)
+  claim @plant.history.is_head_high == @controller.is_head_high
+  claim @plant.history.is_suction_low == @controller.is_suction_low
 
   // The clock and the food's record count every second that the equipment has lived through.
   claim @plant.history.seconds == @seconds
@@ -103,7 +103,7 @@ fn Cooler.step(edit self) {
   sample = Sample { at: @seconds, sensors, outputs: @controller.outputs }
   @warmth.step(@seconds, sensors.food)
   ended = @controller.step(sensors)
-  @evidence.observe(sample, has_tripped: @controller.cutout is not none)
+  @evidence.observe(sample, has_tripped: @controller.has_tripped())
   @plant.step(@controller.outputs, proof_only(sensors))
   @seconds += 1
   if ended is some(defrost) { @log_defrost(sample.at, defrost) }
@@ -116,8 +116,8 @@ fn Cooler.has_trouble(self, alarm: Alarm) -> Bool {
   match alarm {
     :food_warm => @warmth.current is some(spell) and spell.seconds >= food_alarm_seconds
     :door_open => @door_open_seconds >= door_alarm_seconds
-    :high_pressure => @controller.cutout == :high_pressure
-    :low_pressure => @controller.cutout == :low_pressure
+    :high_pressure => @controller.is_head_high
+    :low_pressure => @controller.is_suction_low
     :defrost_timeout => @defrosts.last() is some(latest) and latest.defrost.ending is :time_limit
   }
 }

@@ -139,6 +139,17 @@ test "a compressor that's resting or tripped is shown as off, with the reason" {
   })
 }
 
+test "a compressor that the suction has tripped is shown so" {
+  with_server(() => {
+    for fault in ["low_refrigerant", "restricted_drier"] {
+      expect send("a", "PLANT {fault}") == "OK"
+    }
+
+    stages = List.filled_by(6, _ => switches(send("a", "WAIT 1")))
+    expect stages.has("low_pressure off off off")
+  })
+}
+
 test "a defrost that times out is logged so, and the next one comes after two hours of running" {
   with_server(() => {
     expect field(send("a", "STATUS"), "defrost_in") == "4:00:00"

@@ -60,7 +60,8 @@ fn mode(controller: Controller) -> Str {
     :dripping => "dripping"
     :waiting if controller.outputs.fans => "cooling"
     :waiting if controller.outputs.compressor => "fan_delay"
-    :waiting if controller.cutout is some(cutout) => cutout.name
+    :waiting if controller.is_head_high => "high_pressure"
+    :waiting if controller.is_suction_low => "low_pressure"
     :waiting if controller.wants_cooling => "resting"
     :waiting => "idle"
   }
