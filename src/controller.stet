@@ -36,6 +36,11 @@ pub type Controller {
   // **Interlock.** The heater and the compressor never run together.
   claim not (@outputs.heater and @outputs.compressor)
 
+  // The compressor runs only when it's wanted, and nothing forbids it.
+  claim if @outputs.compressor {
+    @wants_cooling and not @is_head_high and not @is_suction_low and @defroster.phase is :waiting
+  }
+
   // No refrigerant is fed to a compressor that isn't pumping it away.
   claim @outputs.compressor or @outputs.valve == 0
 
@@ -88,6 +93,10 @@ pub fn Controller.step(edit self, sensors: Sensors) -> Defrost? {
   }
 
   claim if sensors.box <= 35.0 { not @outputs.compressor }
+
+  // Nothing cuts a run short but a cold box, a pressure that would do damage, or a defrost.
+  spec must_stop = sensors.box <= 35.0 or sensors.head >= 425.0 or sensors.suction <= 5.0
+  claim if old @outputs.compressor and not must_stop { @outputs.compressor or @outputs.heater }
 
   // **Defrost's end.** The heater stays on until the coil is at 50 °F, or for 30 minutes.
   claim @defroster.heater_seconds

@@ -65,6 +65,8 @@ pub fn Plant.sensors(self) -> Sensors {
   // The probes that the rules rest on read what they're named for.
   claim result.food == reading(@room.warmest_food())
   claim result.coil == reading(@coil.temperature) and result.box == reading(@room.air)
+  claim result.head == reading(@circuit.head_gauge())
+  claim result.suction == reading(@circuit.suction_gauge())
 
   Sensors {
     box: reading(@room.air),
