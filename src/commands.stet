@@ -1,5 +1,5 @@
 // The requests that change the cooler.
-import ./cooler { Cooler }
+import ./cooler { Cooler, after_seconds }
 import ./protocol { Command }
 import ./queries
 
@@ -12,6 +12,9 @@ pub fn run(edit cooler: Cooler, command: Command) -> Text {
   // A wait lasts as long as was asked, and nothing else moves the clock.
   claim cooler.seconds
     == old cooler.seconds + (if command is :wait(asked) { asked * 60 } else { 0 })
+
+  // It does nothing but let those seconds pass.
+  claim if command is :wait(asked) { identical(cooler, after_seconds(old cooler, asked * 60)) }
 
   // No other command switches something, or resets a timer that protects the equipment.
   claim if command is not :wait(_) {

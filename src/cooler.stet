@@ -74,8 +74,24 @@ pub fn Cooler.request_defrost(edit self) fails AlreadyDefrosting { @controller.r
 
 pub fn Cooler.run(edit self, seconds: Size) {
   claim @seconds == old @seconds + seconds
+  claim identical(self, after_seconds(old self, seconds))
 
-  for _ in 0..seconds { @step() }
+  for done in 0..seconds {
+    invariant identical(self, after_seconds(old self, done))
+
+    @step()
+  }
+}
+
+// The rules are proved of one step. So when time passes, there must be steps and nothing else.
+pub spec fn after_seconds(cooler: Cooler, seconds: Int) -> Cooler {
+  if seconds <= 0 { cooler } else { after_step(after_seconds(cooler, seconds - 1)) }
+}
+
+fn after_step(cooler: Cooler) -> Cooler {
+  var next = cooler
+  next.step()
+  next
 }
 
 fn Cooler.step(edit self) {

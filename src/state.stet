@@ -2,7 +2,7 @@
 // the cooler stays as it was and the other connections carry on.
 import shared_state { SharedState }
 import tasks
-import ./cooler { Cooler }
+import ./cooler { Cooler, after_seconds }
 
 pub type Speed = Int where 0 <= it <= 3_600
 
@@ -24,6 +24,7 @@ pub fn keep_time(speed: Speed) {
 fn tick(seconds: Speed) {
   shared_state.change(Shared, (cooler, _) => {
     claim cooler.warmth.total_seconds >= old cooler.warmth.total_seconds
+    claim identical(cooler, after_seconds(old cooler, seconds))
 
     cooler.run(seconds)
   })
