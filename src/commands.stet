@@ -9,6 +9,13 @@ pub fn run(edit cooler: Cooler, command: Command) -> Text {
   claim if command is not :wait(_) { identical(cooler.warmth, old cooler.warmth) }
   claim cooler.warmth.total_seconds >= old cooler.warmth.total_seconds
 
+  // An ACK does nothing to the box or its food, and no other command silences an alarm.
+  claim if command is :acknowledge(_) | :acknowledge_all {
+    identical(cooler.plant, old cooler.plant)
+  } else if command is not :wait(_) {
+    cooler.alarms == old cooler.alarms
+  }
+
   // A wait lasts as long as was asked, and nothing else moves the clock.
   claim cooler.seconds
     == old cooler.seconds + (if command is :wait(asked) { asked * 60 } else { 0 })

@@ -41,6 +41,9 @@ data Options is cli.Cli {
 
 // The exit code is 2 for a bad option, and 1 for any other failure.
 fn main() {
+  // No connection or request gets a cooler of its own.
+  claim state.new.calls.size <= 1
+
   Options { listen: address, speed } = cli.read<Options>("cooler")
   with Shared = state.new() {
     has_listened = listener.serve(

@@ -47,8 +47,17 @@ fn respond(request: Request) -> Text {
 // A long wait goes an hour at a time, so that other clients are served meanwhile. When a shutdown
 // runs out of time, the wait is given up, since nothing of the cooler is saved.
 fn wait(minutes: WaitMinutes) -> Text {
+  // The parts add up to what was asked for.
+  claim before change(part) {
+    part is :wait(length) and length == min(60, minutes - 60 * change.calls.size)
+  }
+
+  claim if succeeds { change.calls.size == minutes.ceil_div(60) }
+
   var minutes_left = minutes
   while minutes_left > 60 {
+    invariant minutes_left == minutes - 60 * change.calls.size
+
     _ = change(:wait(60))
     minutes_left -= 60
     if not tasks.yield_now() { fail listener.EndReason.draining }
