@@ -4,11 +4,20 @@
 - **Should the cooler outlive the server?** SPEC.md doesn't ask for saving, so it doesn't. A restart
   gives a new cooler with new food, and so a new record of warm minutes.
 - **Who may use it?** SPEC.md names one mechanic and no sign-in. Everyone who can reach the address
-  shares one cooler, and may do anything to it.
+  shares one cooler, and may do anything to it. Nobody has a quota either, so a thousand clients in long
+  `WAIT`s delay every reply by seconds, and keep new clients out until they're done.
 - **When is food warm?** SPEC.md gives no temperature. It's above 41 °F here, as in the US Food Code,
   and the warmest food in the box decides. So a warm delivery counts until it has cooled.
 - **What if the coil never gets cold after a defrost?** Real controllers often start the fans anyway
-  after a few minutes. SPEC.md says that they wait, so here they wait without a limit.
+  after a few minutes. SPEC.md says that they wait, so here they wait without a limit. With a dead
+  condenser fan and the door open that has taken 30 hours. `STATUS` shows `fan_delay`, but it has no alarm
+  of its own.
+- **Should a door that's left open ice the coil?** A mechanic may expect that. Here short openings add
+  frost, but a door left open warms the coil past freezing within half an hour, and its frost melts.
+  Icing it would take a larger compressor or a smaller coil, and new thresholds for the diagnosis.
+- **Should a pressure trip's gauges be trusted?** They count however unsettled they are, since a tripping
+  unit gives no others. So if one fault is mended just before another trips, a sound part can be listed
+  under the real cause until the next trip.
 
 ## Rules that must always hold
 1. The defrost heater and the compressor never run together.
@@ -40,6 +49,8 @@
   for the gauges, a defrost for the heater, and a whole off cycle with cold food for the gasket. A jump
   in any current, or in the liquid's temperature after the drier, starts the four minutes again.
 - Causes that score under 20 aren't listed, and one fault can hide another until it's repaired.
+- `warm_stock` is any food that's well above the air, such as stored food that's recovering from a fault.
 - Other clients' commands can fall between the hours of a long `WAIT`. One that can't finish in a
   shutdown's four seconds gets no reply.
-- Blank lines are ignored, and a connection that's idle for 15 minutes is closed.
+- Blank lines are ignored, and a connection that's idle for 15 minutes is closed. So is one that takes
+  a minute over a line, and a last line with no newline isn't run.

@@ -70,11 +70,13 @@ it decided.
 - The heater stays on until the coil reads 50 °F or 30 minutes have passed, and no longer. The coil then
   drips for two minutes with everything off, and the defrost is over.
 - A compressor that has stopped rests for five minutes before it starts again. It doesn't run at
-  425 psig of head or more, at 5 psig of suction or less, or with the box at 35 °F or below.
+  425 psig of head or more, at 5 psig of suction or less, or with the box at 35 °F or below. After such a
+  pressure it stays off until the head is down to 300 psig, or the suction is up to 30.
 - It does run when the box is at 38 °F or above, if it has rested, no defrost is under way, the head is
-  at most 300 psig and the suction is at least 30.
+  at most 300 psig and the suction is at least 30. Once it runs, only a defrost, one of those damaging
+  pressures or a box at 35 °F stops it.
 - No command but `WAIT` moves the clock, switches an output, or resets the rest, the heater's time limit
-  or the fan delay.
+  or the fan delay. A `WAIT` that's answered has passed just the time that was asked for.
 
 The proof stops at the simulated parts. What they do with their power is only tested.
 
@@ -92,7 +94,8 @@ The proof stops at the log's newest entry. Keeping the older ones and wording `D
 **The food's record.**
 - The warm total is exactly the number of seconds in which the food's probe read above 41 °F, and that
   probe reads the warmest food in the box.
-- Nothing that the server does reduces it, and no command but `WAIT` changes that record at all.
+- Nothing that the server does reduces it, and no command but `WAIT` changes that record at all. An
+  `ACK` changes nothing in the box either.
 - The `warm_minutes` of `STATUS` and `WARM` is that total, rounded up.
 
 That a delivery stays in the box until it has cooled, the probe's rounding to a tenth of a degree, and
@@ -102,15 +105,15 @@ the list of spells are only tested.
 - It never comes from knowing what was planted. Two coolers whose instruments have read the same, and
   that were asked for the same defrosts, give the same reply to `DIAGNOSE`, whatever faults or frost they
   have. Planting or repairing a fault changes no reading until time passes. src/honesty.stet proves this
-  for each second and for the reply.
+  for each second and for the reply, and a `WAIT` or a tick of the clock is proved to be only such seconds.
 - The compiler also refuses any call of `Faults.has`, which says whether a fault is planted, outside the
   physics and `FAULTS`.
 - `DIAGNOSE` lists its causes with higher scores first, and a tie always goes the same way.
 
 Which causes are found, and their scores, are only tested.
 
-All of these stop short of the network: parsing a request, splitting a long `WAIT` into hours, joining a
-reply's parts and sending it are only tested.
+All of these stop short of the network: parsing a request, joining a reply's parts and sending it are only
+tested.
 
 ## What's checked as it runs
 
@@ -121,10 +124,11 @@ its unfinished change to the cooler would be dropped. No test has seen that happ
 ## What's only tested
 
 - The physics, and so the readings themselves. The model is a simple one. Its pressures are tested
-  against a chart, its currents against what's switched on, and its faults against their usual symptoms,
-  but it hasn't been compared with a real cooler.
-- That the valve holds the superheat, that the learned interval settles, and that a pressure switch
-  stays open until the pressure has come well back.
+  against a chart, its currents against what's switched on, its pipes against what could warm or cool
+  them, and its faults against their usual symptoms, but it hasn't been compared with a real cooler.
+- That the valve holds the superheat, and that the learned interval settles.
 - That the diagnosis is right. Each fault alone is ranked first, and in the first hour of each of the
-  256 mixes of faults, a sound part never is. Its thresholds suit this simulated unit only.
-- The alarms, the real-time clock, clients that act at once, and the rest of each reply.
+  256 mixes of faults, a sound part never is. Nor is one while a single fault comes and goes. Its
+  thresholds suit this simulated unit only.
+- The alarms, the real-time clock's pace, clients that act at once, shutting down, and the rest of each
+  reply.
