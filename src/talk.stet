@@ -4,6 +4,7 @@ import shared_state
 import tasks
 import server/listener
 import ./commands
+import ./cooler { after_seconds }
 import ./protocol { Command, Request, WaitMinutes }
 import ./queries
 import ./state { Shared }
@@ -37,6 +38,10 @@ pub fn handle_connection(edit connection: listener.Connection) {
 }
 
 fn respond(request: Request) -> Text {
+  claim if succeeds and request is :command(:wait(asked)) {
+    wait(asked) returned _ and change.calls.size == asked.ceil_div(60)
+  }
+
   match request {
     :query(query) => shared_state.read(Shared, cooler => queries.run(cooler, query))
     :command(:wait(minutes)) => wait(minutes)
@@ -69,6 +74,7 @@ fn wait(minutes: WaitMinutes) -> Text {
 fn change(command: Command) -> Text {
   shared_state.change(Shared, (cooler, _) => {
     claim cooler.warmth.total_seconds >= old cooler.warmth.total_seconds
+    claim if command is :wait(asked) { identical(cooler, after_seconds(old cooler, asked * 60)) }
 
     commands.run(edit cooler, command)
   })
