@@ -1,23 +1,7 @@
 # Notes
 
 ## Open questions
-- **Should the cooler outlive the server?** SPEC.md doesn't ask for saving, so it doesn't. A restart
-  gives a new cooler with new food, and so a new record of warm minutes.
-- **Who may use it?** SPEC.md names one mechanic and no sign-in. Everyone who can reach the address
-  shares one cooler, and may do anything to it. Nobody has a quota either, so a thousand clients in long
-  `WAIT`s delay every reply by seconds, and keep new clients out until they're done.
-- **When is food warm?** SPEC.md gives no temperature. It's above 41 °F here, as in the US Food Code,
-  and the warmest food in the box decides. So a warm delivery counts until it has cooled.
-- **What if the coil never gets cold after a defrost?** Real controllers often start the fans anyway
-  after a few minutes. SPEC.md says that they wait, so here they wait without a limit. With a dead
-  condenser fan and the door open that has taken 30 hours. `STATUS` shows `fan_delay`, but it has no alarm
-  of its own.
-- **Should a door that's left open ice the coil?** A mechanic may expect that. Here short openings add
-  frost, but a door left open warms the coil past freezing within half an hour, and its frost melts.
-  Icing it would take a larger compressor or a smaller coil, and new thresholds for the diagnosis.
-- **Should a pressure trip's gauges be trusted?** They count however unsettled they are, since a tripping
-  unit gives no others. So if one fault is mended just before another trips, a sound part can be listed
-  under the real cause until the next trip.
+None.
 
 ## Rules that must always hold
 1. The defrost heater and the compressor never run together.
@@ -27,8 +11,21 @@
 5. The minutes that the food spent warm are all recorded, and acknowledging an alarm never erases them.
 6. A long defrost brings the next one sooner, and a short one never does.
 7. The diagnosis is honest: it comes from the instruments, and never from knowing what was planted.
+8. The trend adds up. Every second counts in exactly one period, a longer period is just its minutes put
+   together, and the warm time is the same time that `WARM` counts.
+9. No request, `ACK` included, changes a finished period or an event. They only age out.
+10. The logbook gives away no planted fault. It shows only what the instruments read, what the controller
+    did, and what the mechanic did to the door and the alarms.
 
 ## Other rules
+- Nothing is saved. A restart gives a new cooler with new food, no warm minutes and an empty logbook.
+- There's no sign-in or quota. Everyone who can reach the address shares one cooler, and may do anything
+  to it. A thousand clients in long `WAIT`s delay every reply by seconds, and keep new clients out.
+- Food is warm above 41 °F, and the warmest food in the box decides. So a warm delivery counts until it
+  has cooled.
+- After a defrost, the fans' wait has no limit and no alarm of its own. `STATUS` shows `fan_delay`.
+- A pressure trip's gauges count, however unsettled they are. So if one fault is mended just before
+  another trips, a sound part can be listed under the real cause until the next trip.
 - The kitchen is always at 80 °F, and the condenser's air at 85 °F. The box holds 1,500 pounds of food.
 - The compressor starts at 38 °F and stops at 35 °F. The evaporator's fans stop with it.
 - The valve aims for 8 °F of superheat, and is shut while the compressor is stopped.
@@ -54,3 +51,12 @@
   shutdown's four seconds gets no reply.
 - Blank lines are ignored, and a connection that's idle for 15 minutes is closed. So is one that takes
   a minute over a line, and a last line with no newline isn't run.
+- The logbook is the same whether time passes by `WAIT` or by the clock. Its memory stops growing once it
+  holds 168 hours and 5,000 events, and even then it doesn't double the time that `WAIT 1440` takes.
+- An unfinished period's `cause` is from the end of its last second too. So after `DOOR` or `STOCK` it can
+  differ from `DIAGNOSE` until the clock moves.
+- A defrost's events are timed at the start of the second in which the heater switches, and an alarm's at
+  the end of the second in which it changes. So `defrost_timeout` begins a second after its defrost ends.
+- An alarm that comes back while it's still listed gets a new `alarm_began`, though `ALARMS` keeps the
+  time when it was first raised. Silencing one whose trouble has ended is logged too.
+- `EVENTS n` takes a whole number of any size.
