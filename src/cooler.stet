@@ -1,10 +1,12 @@
 // The whole cooler, moved on one second at a time.
 part honesty
 
+import shared_state { Visitor }
 import ./alarms { Alarm, Alarms }
 import ./controller { Controller }
 import ./defrost { AlreadyDefrosting }
 import ./diagnosis { Finding }
+import ./events { EventLog }
 import ./evidence { Evidence, Sample }
 import ./faults { Fault }
 import ./plant { Plant }
@@ -27,6 +29,7 @@ pub type Cooler {
   pub readonly warmth: WarmRecord = WarmRecord.new(),
   pub alarms: Alarms = Alarms.new(),
   pub readonly evidence: Evidence = Evidence.new(),
+  pub readonly events: EventLog = EventLog.new(),
   door_open_seconds: Int = 0,
 }
   // Nothing takes time off the food's record.
@@ -52,6 +55,9 @@ pub type Cooler {
 
 pub fn Cooler.new() -> Cooler { Cooler {} }
 
+// Without this, every change to the shared cooler would copy the whole logbook.
+pub fn Cooler.visit_tables(edit self, edit visitor: Visitor) { @events.visit_tables(edit visitor) }
+
 pub fn Cooler.diagnose(self) -> List<Finding> {
   claim diagnosis.is_ranked(result)
 
@@ -60,7 +66,11 @@ pub fn Cooler.diagnose(self) -> List<Finding> {
 
 // ## What the mechanic can do
 
-pub fn Cooler.move_door(edit self, is_open: Bool) { @plant.room.is_door_open = is_open }
+pub fn Cooler.move_door(edit self, is_open: Bool) {
+  if @plant.room.is_door_open == is_open { return }
+  @plant.room.is_door_open = is_open
+  @events.add(@seconds, if is_open { :door_opened } else { :door_closed })
+}
 
 pub fn Cooler.add_stock(edit self, pounds: Pounds, temperature: StockTemperature) fails NoSpace {
   @plant.room.add_stock(pounds, temperature)

@@ -313,7 +313,7 @@ test "HELP lists the commands, and each one is understood" {
   with_server(() => {
     reply = send("a", "HELP")
     lines = reply.lines()
-    expect lines[0] == "OK 15" and lines.size == 16
+    expect lines[0] == "OK 16" and lines.size == 17
     for usage in lines[1..] {
       answer = send("a", usage.cut(' ').0)
       expect answer.starts_with("OK") or answer == "ERR usage {usage}"
@@ -358,5 +358,36 @@ test "a shutdown doesn't wait for an idle client, or for the clock" {
     send_sigterm()
     expect since.exit_codes() == [0]
     expect checkpoint().at - since.at < 1_000
+  })
+}
+
+// ## The logbook
+
+// The lines of a listing, after its count.
+fn listed_by(request: Str) -> List<Text> {
+  reply = send("a", request)
+  lines = reply.lines()
+  expect lines[0] == "OK {lines.size - 1}"
+  lines[1..].map(line => "{line}")
+}
+
+fn send_all(requests: [Str]) {
+  for request in requests { expect send("a", request).starts_with("OK") }
+}
+
+test "only a command that really moves the door is an event" {
+  with_server(() => {
+    send_all(["DOOR CLOSE", "DOOR OPEN", "DOOR OPEN", "WAIT 2", "DOOR CLOSE", "DOOR CLOSE"])
+    expect listed_by("EVENTS")
+      == ["number=1 time=0:00:00 event=door_opened", "number=2 time=0:02:00 event=door_closed"]
+    expect listed_by("EVENTS 1") == ["number=2 time=0:02:00 event=door_closed"]
+    expect send("a", "EVENTS {each("2", "99999999999999999999")}") == "OK 0"
+  })
+}
+
+test "when clients open the door at once, it's logged once" {
+  with_server(() => {
+    _ = simulate(only: [], () => tasks.map_index(3, i => send("client-{i}", "DOOR OPEN")))
+    expect listed_by("EVENTS") == ["number=1 time=0:00:00 event=door_opened"]
   })
 }

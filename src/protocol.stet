@@ -4,10 +4,21 @@ import ./faults { Fault }
 import ./room { Pounds, StockTemperature }
 
 pub type WaitMinutes = Int where 1 <= it <= 1_440
+pub type EventNumber = Int where it >= 0
 
 pub type Request = query(Query) | command(Command)
 
-pub type Query = status | gauges | defrosts | faults | warm | alarms | diagnose | help
+pub type Query =
+  | status
+  | gauges
+  | defrosts
+  | faults
+  | warm
+  | alarms
+  | diagnose
+  | latest_events
+  | events_after(EventNumber)
+  | help
 
 pub type Command =
   | wait(WaitMinutes)
@@ -27,6 +38,7 @@ pub table Verb | usage: Str {
   faults       | "FAULTS"
   warm         | "WARM"
   alarms       | "ALARMS"
+  events       | "EVENTS [n (0 or more)]"
   ack          | "ACK alarm|ALL (see ALARMS)"
   wait         | "WAIT minutes (1 to 1440)"
   door         | "DOOR OPEN|CLOSE"
@@ -56,6 +68,8 @@ fn parse_arguments(verb: Verb, arguments: [Str]) -> Request? {
     (:faults, []) => :query(:faults)
     (:warm, []) => :query(:warm)
     (:alarms, []) => :query(:alarms)
+    (:events, []) => :query(:latest_events)
+    (:events, [number]) => :query(:events_after(try parse_event_number(number)))
     (:ack, ["all"]) => :command(:acknowledge_all)
     (:ack, [name]) => :command(:acknowledge(try Alarm.from_name(name)))
     (:wait, [minutes]) => :command(:wait(try WaitMinutes.of(try minutes.to_int())))
@@ -69,4 +83,12 @@ fn parse_arguments(verb: Verb, arguments: [Str]) -> Request? {
     (:repair, [name]) => :command(:repair(try Fault.from_name(name)))
     else => none
   }
+}
+
+// A number that's too large for an Int is above every event's, just as the largest Int is.
+fn parse_event_number(word: Str) -> EventNumber? {
+  if word.to_int() is some(number) { return EventNumber.of(number) }
+  digits = word.trim_prefix("+")
+  if digits.is_empty() or not digits.bytes.all(byte => byte.is_digit()) { return none }
+  Int.max_value()
 }

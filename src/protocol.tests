@@ -20,6 +20,15 @@ test "stock has a weight and a temperature, each in its range" {
   expect parse("STOCK {each("", "5", "0 70", "2001 70", "5 32", "5 166")}") fails :usage(:stock)
 }
 
+test "EVENTS takes nothing, or a whole number of any size" {
+  expect parse("EVENTS") == :query(:latest_events)
+  expect parse("EVENTS 0") == :query(:events_after(0))
+  expect parse("EVENTS {each("", "+")}99999999999999999999")
+    == :query(:events_after(Int.max_value()))
+  arguments = each("-1", "x", "+", "1.5", "1 2", "-99999999999999999999", "99999999999999999999x")
+  expect parse("EVENTS {arguments}") fails :usage(:events)
+}
+
 test "no line makes the parser panic" (line: List<u8>) {
   _ = parse(line) catch _ { return }
 }

@@ -3,6 +3,7 @@ import ./alarms { Raised }
 import ./controller { Controller }
 import ./cooler { Cooler, LoggedDefrost }
 import ./diagnosis { Finding }
+import ./events { Event, LoggedEvent }
 import ./evidence { Evidence }
 import ./faults { Fault, Faults }
 import ./protocol { Query, Verb }
@@ -27,6 +28,8 @@ pub fn run(cooler: Cooler, query: Query) -> Text {
     :faults => listing(Fault.all.map(fault => fault_line(cooler.plant.faults, fault)))
     :warm => listing(warm_lines(cooler.warmth))
     :alarms => listing(cooler.alarms.raised.map(alarm_line))
+    :latest_events => listing(cooler.events.latest().map(event_line))
+    :events_after(number) => listing(cooler.events.after(number).map(event_line))
     :help => listing(Verb.all.map(verb => "{verb.usage}"))
   }
 }
@@ -143,6 +146,17 @@ fn alarm_line(raised: Raised) -> Text {
     "active={yes_or_no(raised.is_active)}",
     "acknowledged={yes_or_no(raised.is_acknowledged)}",
   ].join(" ")
+}
+
+fn event_line(logged: LoggedEvent) -> Text {
+  "number={logged.number} time={clock(logged.at)} event={event_words(logged.event)}"
+}
+
+fn event_words(event: Event) -> Text {
+  match event {
+    :door_opened => "door_opened"
+    :door_closed => "door_closed"
+  }
 }
 
 // The count comes first, so that a client knows how many more lines to read.

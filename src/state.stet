@@ -8,7 +8,7 @@ pub type Speed = Int where 0 <= it <= 3_600
 
 pub shared port Shared = SharedState<Cooler>
 
-pub fn new() -> SharedState<Cooler> { shared_state.new(Cooler.new()) }
+pub fn new() -> SharedState<Cooler> { shared_state.new(Cooler.new(), Cooler.visit_tables) }
 
 // Moves the cooler on by `speed` seconds, once a second. On a busy machine its clock runs slow, so
 // there's never a backlog to catch up on.
