@@ -11,6 +11,15 @@ pub type Alarms { pub readonly raised: List<Raised> = [] }
 
 pub fn Alarms.new() -> Alarms { Alarms {} }
 
+pub fn Alarms.is_active(self, alarm: Alarm) -> Bool {
+  @raised.any(raised => raised.alarm == alarm and raised.is_active)
+}
+
+// The alarms that haven't been acknowledged, in the order in which they're listed.
+pub fn Alarms.ringing(self) -> List<Alarm> {
+  @raised.filter(raised => not raised.is_acknowledged).map(raised => raised.alarm)
+}
+
 pub fn Alarms.update(edit self, alarm: Alarm, is_active: Bool, now: Int) {
   if edit @raised.first_where(raised => raised.alarm == alarm) is some(raised) {
     raised.is_active = is_active

@@ -83,11 +83,11 @@ pub fn run(edit cooler: Cooler, command: Command) -> Text {
       "OK"
     }
     :acknowledge(alarm) => {
-      cooler.alarms.acknowledge(alarm) catch _ { return "ERR not_raised" }
+      cooler.acknowledge(alarm) catch _ { return "ERR not_raised" }
       "OK"
     }
     :acknowledge_all => {
-      cooler.alarms.acknowledge_all()
+      cooler.acknowledge_all()
       "OK"
     }
   }

@@ -2,7 +2,7 @@
 part honesty
 
 import shared_state { Visitor }
-import ./alarms { Alarm, Alarms }
+import ./alarms { Alarm, Alarms, NotRaised }
 import ./controller { Controller }
 import ./defrost { AlreadyDefrosting }
 import ./diagnosis { Finding }
@@ -27,7 +27,7 @@ pub type Cooler {
   pub readonly controller: Controller = Controller.new(),
   pub readonly defrosts: List<LoggedDefrost> = [],  // the latest ones, oldest first
   pub readonly warmth: WarmRecord = WarmRecord.new(),
-  pub alarms: Alarms = Alarms.new(),
+  pub readonly alarms: Alarms = Alarms.new(),
   pub readonly evidence: Evidence = Evidence.new(),
   pub readonly events: EventLog = EventLog.new(),
   door_open_seconds: Int = 0,
@@ -79,6 +79,16 @@ pub fn Cooler.add_stock(edit self, pounds: Pounds, temperature: StockTemperature
 pub fn Cooler.plant_fault(edit self, fault: Fault) { @plant.faults.plant(fault) }
 pub fn Cooler.repair_fault(edit self, fault: Fault) { @plant.faults.repair(fault) }
 pub fn Cooler.request_defrost(edit self) fails AlreadyDefrosting { @controller.request_defrost() }
+
+pub fn Cooler.acknowledge(edit self, alarm: Alarm) fails NotRaised {
+  if @alarms.ringing().has(alarm) { @events.add(@seconds, :acknowledged(alarm)) }
+  @alarms.acknowledge(alarm)
+}
+
+pub fn Cooler.acknowledge_all(edit self) {
+  for alarm in @alarms.ringing() { @events.add(@seconds, :acknowledged(alarm)) }
+  @alarms.acknowledge_all()
+}
 
 // ## The passing of time
 
@@ -132,10 +142,23 @@ fn Cooler.step(edit self) {
   @evidence.observe(sample, has_tripped: @controller.has_tripped())
   @plant.step(@controller.outputs, proof_only(sensors))
   @seconds += 1
+  if @controller.outputs.heater and not sample.outputs.heater {
+    @events.add(sample.at, :defrost_started(@controller.defroster.trigger))
+  }
+
   if ended is some(defrost) { @log_defrost(sample.at, defrost) }
 
   @door_open_seconds = if sensors.is_door_open { @door_open_seconds + 1 } else { 0 }
-  for alarm in Alarm.all { @alarms.update(alarm, @has_trouble(alarm), @seconds) }
+  for alarm in Alarm.all { @update_alarm(alarm) }
+}
+
+fn Cooler.update_alarm(edit self, alarm: Alarm) {
+  is_active = @has_trouble(alarm)
+  if is_active != @alarms.is_active(alarm) {
+    @events.add(@seconds, if is_active { :alarm_began(alarm) } else { :alarm_ended(alarm) })
+  }
+
+  @alarms.update(alarm, is_active, @seconds)
 }
 
 fn Cooler.has_trouble(self, alarm: Alarm) -> Bool {
@@ -151,4 +174,5 @@ fn Cooler.has_trouble(self, alarm: Alarm) -> Bool {
 fn Cooler.log_defrost(edit self, ended_at: Int, defrost: Defrost) {
   if @defrosts.size == max_logged_defrosts { _ = @defrosts.remove(0) }
   @defrosts.push(LoggedDefrost { ended_at, defrost, next_interval: @controller.defroster.interval })
+  @events.add(ended_at, :defrost_ended(defrost.ending))
 }

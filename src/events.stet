@@ -1,10 +1,19 @@
 // The logbook's events, numbered from 1 as they happen. An event can be added, and can age out.
 import shared_state { Table, Visitor }
+import ./alarms { Alarm }
+import ./schedule { Ending, Trigger }
 
 const max_kept = 5_000
 const max_listed = 200
 
-pub type Event = door_opened | door_closed
+pub type Event =
+  | door_opened
+  | door_closed
+  | defrost_started(Trigger)
+  | defrost_ended(Ending)
+  | alarm_began(Alarm)
+  | alarm_ended(Alarm)
+  | acknowledged(Alarm)
 
 pub data LoggedEvent { number: Int, at: Int, event: Event }
 

@@ -391,3 +391,72 @@ test "when clients open the door at once, it's logged once" {
     expect listed_by("EVENTS") == ["number=1 time=0:00:00 event=door_opened"]
   })
 }
+
+test "each defrost's events agree with DEFROSTS" {
+  with_server(() => {
+    send_all([
+      "WAIT 5", "PLANT dead_heater", "DEFROST", "WAIT 31", "REPAIR dead_heater", "WAIT 1440",
+    ])
+    var expected = List<Text>()
+    for line in listed_by("DEFROSTS") {
+      ended = seconds_in(field(line, "ended"))
+      started = ended - seconds_in(field(line, "took"))
+      expected.push("{started} event=defrost_started started_by={field(line, "started_by")}")
+      expected.push("{ended} event=defrost_ended ended_by={field(line, "ended_by")}")
+    }
+
+    events = listed_by("EVENTS")
+      .filter(line => line.contains("event=defrost_"))
+      .map(line => "{seconds_in(field(line, "time"))} {line.words().list()[2..].join(" ")}")
+    expect events == expected and expected.size >= 6
+  })
+}
+
+test "an alarm is logged each time that it begins or ends, whether it's listed or acknowledged" {
+  with_server(() => {
+    send_all(["DOOR OPEN", "WAIT 10", "DOOR CLOSE", "WAIT 1", "DOOR OPEN", "WAIT 10"])
+    expect field(send("a", "ALARMS"), "raised") == "0:10:00"
+    send_all(["ACK door_open", "ACK door_open", "DOOR CLOSE", "WAIT 1"])
+    expect listed_by("EVENTS").filter(line => line.contains("alarm=")) == [
+      "number=2 time=0:10:00 event=alarm_began alarm=door_open",
+      "number=4 time=0:10:01 event=alarm_ended alarm=door_open",
+      "number=6 time=0:21:00 event=alarm_began alarm=door_open",
+      "number=7 time=0:21:00 event=acknowledged alarm=door_open",
+      "number=9 time=0:21:01 event=alarm_ended alarm=door_open",
+    ]
+  })
+}
+
+test "alarms that begin in the same second are logged in README.md's order" {
+  with_server(() => {
+    send_all(["STOCK 100 70", "WAIT 20", "DOOR OPEN", "WAIT 10"])
+    expect listed_by("EVENTS 1") == [
+      "number=2 time=0:30:00 event=alarm_began alarm=food_warm",
+      "number=3 time=0:30:00 event=alarm_began alarm=door_open",
+    ]
+  })
+}
+
+test "ACK ALL logs the alarms in the order of ALARMS, even one whose trouble is over" {
+  with_server(() => {
+    send_all([
+      "STOCK 100 70", "DOOR OPEN", "WAIT 10", "DOOR CLOSE", "WAIT 20", "ACK ALL", "ACK ALL",
+    ])
+    expect listed_by("EVENTS 5") == [
+      "number=6 time=0:30:00 event=acknowledged alarm=door_open",
+      "number=7 time=0:30:00 event=acknowledged alarm=food_warm",
+    ]
+  })
+}
+
+test "PLANT, REPAIR, STOCK and refused requests add no event" {
+  with_server(() => {
+    send_all(["PLANT dead_heater", "REPAIR dead_heater", "STOCK 2000 40", "DEFROST", "WAIT 1"])
+    for request in ["DEFROST", "STOCK 1 40", "ACK door_open", "DOOR AJAR"] {
+      expect send("a", request).starts_with("ERR")
+    }
+
+    expect listed_by("EVENTS")
+      == ["number=1 time=0:00:00 event=defrost_started started_by=mechanic"]
+  })
+}

@@ -156,6 +156,11 @@ fn event_words(event: Event) -> Text {
   match event {
     :door_opened => "door_opened"
     :door_closed => "door_closed"
+    :defrost_started(trigger) => "defrost_started started_by={trigger.name}"
+    :defrost_ended(ending) => "defrost_ended ended_by={ending.name}"
+    :alarm_began(alarm) => "alarm_began alarm={alarm.name}"
+    :alarm_ended(alarm) => "alarm_ended alarm={alarm.name}"
+    :acknowledged(alarm) => "acknowledged alarm={alarm.name}"
   }
 }
 
