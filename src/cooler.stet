@@ -13,6 +13,7 @@ import ./plant { Plant }
 import ./queries
 import ./room { NoSpace, Pounds, StockTemperature }
 import ./schedule { Defrost, Interval }
+import ./trend { Second, Trend }
 import ./warmth { WarmRecord }
 
 const max_logged_defrosts = 20
@@ -29,6 +30,7 @@ pub type Cooler {
   pub readonly warmth: WarmRecord = WarmRecord.new(),
   pub readonly alarms: Alarms = Alarms.new(),
   pub readonly evidence: Evidence = Evidence.new(),
+  pub readonly trend: Trend = Trend.new(),
   pub readonly events: EventLog = EventLog.new(),
   door_open_seconds: Int = 0,
 }
@@ -56,7 +58,10 @@ pub type Cooler {
 pub fn Cooler.new() -> Cooler { Cooler {} }
 
 // Without this, every change to the shared cooler would copy the whole logbook.
-pub fn Cooler.visit_tables(edit self, edit visitor: Visitor) { @events.visit_tables(edit visitor) }
+pub fn Cooler.visit_tables(edit self, edit visitor: Visitor) {
+  @trend.visit_tables(edit visitor)
+  @events.visit_tables(edit visitor)
+}
 
 pub fn Cooler.diagnose(self) -> List<Finding> {
   claim diagnosis.is_ranked(result)
@@ -142,6 +147,17 @@ fn Cooler.step(edit self) {
   @evidence.observe(sample, has_tripped: @controller.has_tripped())
   @plant.step(@controller.outputs, proof_only(sensors))
   @seconds += 1
+  @trend.record(Second {
+    box: sensors.box,
+    food: sensors.food,
+    is_running: @controller.outputs.compressor,
+    is_start: @controller.outputs.compressor and not sample.outputs.compressor,
+    is_heating: @controller.outputs.heater,
+    is_door_open: sensors.is_door_open,
+    is_warm: @warmth.current is not none,
+    gauges: if @evidence.run?.at == sample.at { sensors } else { none },
+  })
+
   if @controller.outputs.heater and not sample.outputs.heater {
     @events.add(sample.at, :defrost_started(@controller.defroster.trigger))
   }

@@ -313,7 +313,7 @@ test "HELP lists the commands, and each one is understood" {
   with_server(() => {
     reply = send("a", "HELP")
     lines = reply.lines()
-    expect lines[0] == "OK 16" and lines.size == 17
+    expect lines[0] == "OK 17" and lines.size == 18
     for usage in lines[1..] {
       answer = send("a", usage.cut(' ').0)
       expect answer.starts_with("OK") or answer == "ERR usage {usage}"
@@ -458,5 +458,15 @@ test "PLANT, REPAIR, STOCK and refused requests add no event" {
 
     expect listed_by("EVENTS")
       == ["number=1 time=0:00:00 event=defrost_started started_by=mechanic"]
+  })
+}
+
+test "a pressure trip's gauges are in the trend, though the run never settled" {
+  with_server(() => {
+    send_all(["PLANT low_refrigerant", "PLANT restricted_drier", "WAIT 4"])
+    read_at = seconds_in(field(send("a", "DIAGNOSE"), "gauges_read"))
+    rows = listed_by("TREND 1 500").filter(row => field(row, "head") != "none")
+    expect rows.map(row => seconds_in(field(row, "from"))) == [read_at / 60 * 60]
+    expect field(rows[0], "suction").to_float() is some(suction) and suction <= 5.0
   })
 }

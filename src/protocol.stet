@@ -2,6 +2,7 @@
 import ./alarms { Alarm }
 import ./faults { Fault }
 import ./room { Pounds, StockTemperature }
+import ./trend { PeriodMinutes, RowCount }
 
 pub type WaitMinutes = Int where 1 <= it <= 1_440
 pub type EventNumber = Int where it >= 0
@@ -16,6 +17,7 @@ pub type Query =
   | warm
   | alarms
   | diagnose
+  | trend(PeriodMinutes, RowCount)
   | latest_events
   | events_after(EventNumber)
   | help
@@ -38,6 +40,7 @@ pub table Verb | usage: Str {
   faults       | "FAULTS"
   warm         | "WARM"
   alarms       | "ALARMS"
+  trend        | "TREND minutes (1 to 1440) rows (1 to 500)"
   events       | "EVENTS [n (0 or more)]"
   ack          | "ACK alarm|ALL (see ALARMS)"
   wait         | "WAIT minutes (1 to 1440)"
@@ -68,6 +71,8 @@ fn parse_arguments(verb: Verb, arguments: [Str]) -> Request? {
     (:faults, []) => :query(:faults)
     (:warm, []) => :query(:warm)
     (:alarms, []) => :query(:alarms)
+    (:trend, [minutes, rows]) =>
+      :query(:trend(try PeriodMinutes.of(try minutes.to_int()), try RowCount.of(try rows.to_int())))
     (:events, []) => :query(:latest_events)
     (:events, [number]) => :query(:events_after(try parse_event_number(number)))
     (:ack, ["all"]) => :command(:acknowledge_all)

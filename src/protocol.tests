@@ -20,6 +20,13 @@ test "stock has a weight and a temperature, each in its range" {
   expect parse("STOCK {each("", "5", "0 70", "2001 70", "5 32", "5 166")}") fails :usage(:stock)
 }
 
+test "a trend has a period's length and a number of rows, each in its range" {
+  expect parse("TREND 1 1") == :query(:trend(1, 1))
+  expect parse("TREND 1440 500") == :query(:trend(1_440, 500))
+  arguments = each("", "60", "0 5", "1441 5", "60 0", "60 501", "60 5 1", "x 5")
+  expect parse("TREND {arguments}") fails :usage(:trend)
+}
+
 test "EVENTS takes nothing, or a whole number of any size" {
   expect parse("EVENTS") == :query(:latest_events)
   expect parse("EVENTS 0") == :query(:events_after(0))

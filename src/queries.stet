@@ -8,6 +8,7 @@ import ./evidence { Evidence }
 import ./faults { Fault, Faults }
 import ./protocol { Query, Verb }
 import ./signals { Sensors }
+import ./trend { Period }
 import ./units { Reading, reading }
 import ./warmth { Spell, WarmRecord }
 
@@ -28,6 +29,7 @@ pub fn run(cooler: Cooler, query: Query) -> Text {
     :faults => listing(Fault.all.map(fault => fault_line(cooler.plant.faults, fault)))
     :warm => listing(warm_lines(cooler.warmth))
     :alarms => listing(cooler.alarms.raised.map(alarm_line))
+    :trend(length, rows) => listing(cooler.trend.periods(length, rows).map(period_line))
     :latest_events => listing(cooler.events.latest().map(event_line))
     :events_after(number) => listing(cooler.events.after(number).map(event_line))
     :help => listing(Verb.all.map(verb => "{verb.usage}"))
@@ -146,6 +148,28 @@ fn alarm_line(raised: Raised) -> Text {
     "active={yes_or_no(raised.is_active)}",
     "acknowledged={yes_or_no(raised.is_acknowledged)}",
   ].join(" ")
+}
+
+fn period_line(period: Period) -> Text {
+  [
+    "from={clock(period.from)}",
+    "to={clock(period.to)}",
+    "box_min={period.box_min}",
+    "box_max={period.box_max}",
+    "food_max={period.food_max}",
+    "run={clock(period.run_seconds)}",
+    "heater={clock(period.heater_seconds)}",
+    "door={clock(period.door_seconds)}",
+    "warm={clock(period.warm_seconds)}",
+    "starts={period.starts}",
+    period_gauges(period.gauges),
+  ].join(" ")
+}
+
+fn period_gauges(latest: Sensors?) -> Text {
+  sensors = latest else return "suction=none head=none superheat=none subcooling=none"
+  pressures = "suction={sensors.suction} head={sensors.head}"
+  "{pressures} superheat={sensors.superheat()} subcooling={sensors.subcooling()}"
 }
 
 fn event_line(logged: LoggedEvent) -> Text {

@@ -39,3 +39,26 @@ test "a new cooler's status" {
     "ringing=0",
   ]
 }
+
+test "a row of the trend has each value under its own name, in order" {
+  period = Period {
+    from: 3_600,
+    to: 7_200,
+    box_min: 35.0,
+    box_max: 44.5,
+    food_max: 42.0,
+    run_seconds: 1_801,
+    heater_seconds: 62,
+    door_seconds: 3,
+    warm_seconds: 244,
+    starts: 5,
+    gauges: running,
+  }
+
+  expect period_line(period)
+    == [
+      "from=1:00:00 to=2:00:00 box_min=35.0 box_max=44.5 food_max=42.0",
+      "run=0:30:01 heater=0:01:02 door=0:00:03 warm=0:04:04 starts=5",
+      "suction=61.0 head=250.0 superheat={running.superheat()} subcooling={running.subcooling()}",
+    ].join(" ")
+}
