@@ -66,7 +66,7 @@ pub fn Cooler.visit_tables(edit self, edit visitor: Visitor) {
 pub fn Cooler.diagnose(self) -> List<Finding> {
   claim diagnosis.is_ranked(result)
 
-  diagnosis.diagnose(@seconds, @plant.sensors(), @evidence, @defrosts.last()?.defrost)
+  diagnosis.diagnose(@seconds, @plant.load(), @evidence, @defrosts.last()?.defrost)
 }
 
 // ## What the mechanic can do

@@ -5,7 +5,7 @@
 // The symptom alone gets a cause onto the list, and the check puts it on top.
 import ./evidence { Evidence, Sample, WarmUp }
 import ./schedule { Defrost }
-import ./signals { Sensors }
+import ./signals { Load, Sensors }
 
 const symptom_points = 35.0
 const check_points = 65.0
@@ -38,15 +38,10 @@ pub spec fn is_ranked(findings: [Finding]) -> Bool {
   }
 }
 
-pub fn diagnose(
-  now: Int,
-  sensors: Sensors,
-  evidence: Evidence,
-  defrost: Defrost?,
-) -> List<Finding> {
+pub fn diagnose(now: Int, load: Load, evidence: Evidence, defrost: Defrost?) -> List<Finding> {
   claim is_ranked(result)
 
-  var findings = judge_load(now, sensors)
+  var findings = judge_load(now, load)
   if evidence.run is some(run) {
     findings += judge_feed(run) + judge_high_side(run)
     if run.outputs.fans { findings += judge_airflow(run) }
@@ -83,17 +78,17 @@ fn draws_nothing(amps: F64) -> F64 { degree(amps, normal: 0.4, faulty: 0.1) }
 
 // ## The causes
 
-fn judge_load(now: Int, sensors: Sensors) -> List<Finding> {
-  lead = sensors.food - sensors.box
+fn judge_load(now: Int, load: Load) -> List<Finding> {
+  lead = load.food - load.box
   giving_heat = degree(F64(lead), normal: 3.0, faulty: 10.0)
-  unsafe = if sensors.food > 41.0 { giving_heat } else { 0.0 }
+  unsafe = if load.food > 41.0 { giving_heat } else { 0.0 }
   var findings: List<Finding> = [
     finding(:warm_stock, unsafe, giving_heat, now, "the food is {lead} F warmer than the air"),
   ]
 
-  if sensors.is_door_open {
-    warm = degree(F64(sensors.box), normal: 38.0, faulty: 42.0)
-    findings.push(finding(:door_open, warm, 1.0, now, "the door is open, box at {sensors.box} F"))
+  if load.is_door_open {
+    warm = degree(F64(load.box), normal: 38.0, faulty: 42.0)
+    findings.push(finding(:door_open, warm, 1.0, now, "the door is open, box at {load.box} F"))
   }
 
   findings

@@ -4,7 +4,7 @@ import ./coil { Coil }
 import ./faults { Faults }
 import ./history { History }
 import ./room { Room }
-import ./signals { Outputs, Sensors }
+import ./signals { Load, Outputs, Sensors }
 import ./units { reading }
 
 pub type Plant {
@@ -82,6 +82,18 @@ pub fn Plant.sensors(self) -> Sensors {
     compressor_amps: reading(@circuit.compressor_amps),
     condenser_fan_amps: reading(@circuit.fan_amps),
     evaporator_amps: reading(@coil.amps),
+    is_door_open: @room.is_door_open,
+  }
+}
+
+// Reading all the sensors takes half of a second's work, so this reads just the ones that it needs.
+pub fn Plant.load(self) -> Load {
+  spec all = @sensors()
+  claim result == Load { box: all.box, food: all.food, is_door_open: all.is_door_open }
+
+  Load {
+    box: reading(@room.air),
+    food: reading(@room.warmest_food()),
     is_door_open: @room.is_door_open,
   }
 }

@@ -29,6 +29,9 @@ pub data Sensors {
   is_door_open: Bool,
 }
 
+// The few readings that the diagnosis takes as they stand, and doesn't wait for to settle.
+pub data Load { box: Reading, food: Reading, is_door_open: Bool }
+
 // These are worked out as a mechanic would, from a gauge, the chart and a clamp thermometer.
 pub fn Sensors.evaporating(self) -> Reading { saturation_at(@suction) }
 pub fn Sensors.condensing(self) -> Reading { saturation_at(@head) }
