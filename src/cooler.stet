@@ -5,7 +5,7 @@ import shared_state { Visitor }
 import ./alarms { Alarm, Alarms, NotRaised }
 import ./controller { Controller }
 import ./defrost { AlreadyDefrosting }
-import ./diagnosis { Finding }
+import ./diagnosis { Cause, Finding }
 import ./events { EventLog }
 import ./evidence { Evidence, Sample }
 import ./faults { Fault }
@@ -13,7 +13,8 @@ import ./plant { Plant }
 import ./queries
 import ./room { NoSpace, Pounds, StockTemperature }
 import ./schedule { Defrost, Interval }
-import ./trend { Second, Trend }
+import ./signals { Load }
+import ./trend { Period, PeriodMinutes, RowCount, Second, Trend }
 import ./warmth { WarmRecord }
 
 const max_logged_defrosts = 20
@@ -33,6 +34,9 @@ pub type Cooler {
   pub readonly trend: Trend = Trend.new(),
   pub readonly events: EventLog = EventLog.new(),
   door_open_seconds: Int = 0,
+
+  // As the latest second ended, which is before any DOOR or STOCK that has come since.
+  closing_load: Load = Plant.new().load(),
 }
   // Nothing takes time off the food's record.
   claim every method { @warmth.total_seconds >= old @warmth.total_seconds }
@@ -67,6 +71,17 @@ pub fn Cooler.diagnose(self) -> List<Finding> {
   claim diagnosis.is_ranked(result)
 
   diagnosis.diagnose(@seconds, @plant.load(), @evidence, @defrosts.last()?.defrost)
+}
+
+pub fn Cooler.periods(self, minutes: PeriodMinutes, rows: RowCount) -> List<Period> {
+  var periods = @trend.periods(minutes, rows)
+
+  // An unfinished minute hasn't been given its cause yet.
+  if @seconds % 60 != 0 and edit periods.last() is some(latest) {
+    latest.cause = first_cause(@seconds, @closing_load, @evidence, @defrosts)
+  }
+
+  periods
 }
 
 // ## What the mechanic can do
@@ -147,6 +162,25 @@ fn Cooler.step(edit self) {
   @evidence.observe(sample, has_tripped: @controller.has_tripped())
   @plant.step(@controller.outputs, proof_only(sensors))
   @seconds += 1
+
+  if @controller.outputs.heater and not sample.outputs.heater {
+    @events.add(sample.at, :defrost_started(@controller.defroster.trigger))
+  }
+
+  if ended is some(defrost) {
+    next_interval = @controller.defroster.interval
+    log_defrost(edit @defrosts, LoggedDefrost { ended_at: sample.at, defrost, next_interval })
+    @events.add(sample.at, :defrost_ended(defrost.ending))
+  }
+
+  // A diagnosis takes several times as long as a step, so it's only made once a minute.
+  @closing_load = @plant.load()
+  cause = if @seconds % 60 == 0 {
+    first_cause(@seconds, @closing_load, @evidence, @defrosts)
+  } else {
+    none
+  }
+
   @trend.record(Second {
     box: sensors.box,
     food: sensors.food,
@@ -156,13 +190,8 @@ fn Cooler.step(edit self) {
     is_door_open: sensors.is_door_open,
     is_warm: @warmth.current is not none,
     gauges: if @evidence.run?.at == sample.at { sensors } else { none },
+    cause,
   })
-
-  if @controller.outputs.heater and not sample.outputs.heater {
-    @events.add(sample.at, :defrost_started(@controller.defroster.trigger))
-  }
-
-  if ended is some(defrost) { @log_defrost(sample.at, defrost) }
 
   @door_open_seconds = if sensors.is_door_open { @door_open_seconds + 1 } else { 0 }
   for alarm in Alarm.all { @update_alarm(alarm) }
@@ -187,8 +216,11 @@ fn Cooler.has_trouble(self, alarm: Alarm) -> Bool {
   }
 }
 
-fn Cooler.log_defrost(edit self, ended_at: Int, defrost: Defrost) {
-  if @defrosts.size == max_logged_defrosts { _ = @defrosts.remove(0) }
-  @defrosts.push(LoggedDefrost { ended_at, defrost, next_interval: @controller.defroster.interval })
-  @events.add(ended_at, :defrost_ended(defrost.ending))
+fn log_defrost(edit defrosts: List<LoggedDefrost>, logged: LoggedDefrost) {
+  if defrosts.size == max_logged_defrosts { _ = defrosts.remove(0) }
+  defrosts.push(logged)
+}
+
+fn first_cause(now: Int, load: Load, evidence: Evidence, defrosts: [LoggedDefrost]) -> Cause? {
+  diagnosis.diagnose(now, load, evidence, defrosts.last()?.defrost).first()?.cause
 }

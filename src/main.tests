@@ -470,3 +470,32 @@ test "a pressure trip's gauges are in the trend, though the run never settled" {
     expect field(rows[0], "suction").to_float() is some(suction) and suction <= 5.0
   })
 }
+
+test "a period's cause is from the end of its last second, whatever is done after that" {
+  at_speed(each("20", "60"), () => {
+    wait(1.1s)
+    before = send("a", "TREND 10 1")
+    expect field(before, "cause") == "none"
+
+    (request, cause) = each(("DOOR OPEN", "door_open"), ("STOCK 400 70", "warm_stock"))
+    send_all([request])
+    expect field(send("a", "DIAGNOSE"), "cause") == cause
+    expect send("a", "TREND 10 1") == before
+
+    wait(1s)
+    expect field(send("a", "TREND 10 1"), "cause") == cause
+  })
+}
+
+test "the logbook is the same whether time passes by WAIT or by the clock" {
+  var logbooks = List<Text>()
+  for speed in ["0", "45"] {
+    at_speed(speed, () => {
+      send_all(["PLANT low_refrigerant", "DOOR OPEN", "STOCK 400 70", "DEFROST"])
+      if speed == "0" { send_all(["WAIT 45"]) } else { wait(60.5s) }
+      logbooks.push("{send("a", "TREND 1 500")}\n{send("a", "EVENTS")}")
+    })
+  }
+
+  expect logbooks[0] == logbooks[1] and logbooks[0].starts_with("OK 45\n")
+}

@@ -29,7 +29,7 @@ pub fn run(cooler: Cooler, query: Query) -> Text {
     :faults => listing(Fault.all.map(fault => fault_line(cooler.plant.faults, fault)))
     :warm => listing(warm_lines(cooler.warmth))
     :alarms => listing(cooler.alarms.raised.map(alarm_line))
-    :trend(length, rows) => listing(cooler.trend.periods(length, rows).map(period_line))
+    :trend(length, rows) => listing(cooler.periods(length, rows).map(period_line))
     :latest_events => listing(cooler.events.latest().map(event_line))
     :events_after(number) => listing(cooler.events.after(number).map(event_line))
     :help => listing(Verb.all.map(verb => "{verb.usage}"))
@@ -163,6 +163,7 @@ fn period_line(period: Period) -> Text {
     "warm={clock(period.warm_seconds)}",
     "starts={period.starts}",
     period_gauges(period.gauges),
+    "cause={period.cause?.name else "none"}",
   ].join(" ")
 }
 

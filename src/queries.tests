@@ -53,6 +53,7 @@ test "a row of the trend has each value under its own name, in order" {
     warm_seconds: 244,
     starts: 5,
     gauges: running,
+    cause: :iced_coil,
   }
 
   expect period_line(period)
@@ -60,5 +61,6 @@ test "a row of the trend has each value under its own name, in order" {
       "from=1:00:00 to=2:00:00 box_min=35.0 box_max=44.5 food_max=42.0",
       "run=0:30:01 heater=0:01:02 door=0:00:03 warm=0:04:04 starts=5",
       "suction=61.0 head=250.0 superheat={running.superheat()} subcooling={running.subcooling()}",
+      "cause=iced_coil",
     ].join(" ")
 }

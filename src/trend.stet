@@ -1,5 +1,6 @@
 // The logbook's trend: a week of minutes, which are put together to make longer periods.
 import shared_state { Table, Visitor }
+import ./diagnosis { Cause }
 import ./signals { Sensors }
 import ./units { Reading }
 
@@ -18,6 +19,7 @@ pub data Second {
   is_door_open: Bool,
   is_warm: Bool,
   gauges: Sensors?,  // if they were fit for the diagnosis
+  cause: Cause?,     // as it ended. It's only worked out for a minute's last second.
 }
 
 // The seconds that begin at or after `from`, and before `to`.
@@ -33,6 +35,7 @@ pub data Period {
   warm_seconds: Int,
   starts: Int,
   gauges: Sensors?,
+  cause: Cause?,
 }
 
 pub type Trend {
@@ -90,6 +93,7 @@ fn period_of(at: Int, second: Second) -> Period {
     warm_seconds: one_if(second.is_warm),
     starts: one_if(second.is_start),
     gauges: second.gauges,
+    cause: second.cause,
   }
 }
 
@@ -110,5 +114,6 @@ fn joined(earlier: Period, later: Period) -> Period {
     warm_seconds: earlier.warm_seconds + later.warm_seconds,
     starts: earlier.starts + later.starts,
     gauges: later.gauges else earlier.gauges,
+    cause: later.cause,
   }
 }

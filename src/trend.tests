@@ -9,6 +9,7 @@ const warm_second = Second {
   is_door_open: false,
   is_warm: true,
   gauges: none,
+  cause: none,
 }
 
 fn Trend.record_until(edit self, now: Int) {
