@@ -34,6 +34,16 @@ fn main() {
   ask(mechanic, "WAIT 1440", "OK time=2448:00:00")
   ask(mechanic, "STATUS".pad_end(256), "OK time=2448:00:00")
 
+  // The longest listings, from a logbook that's full.
+  for _ in 0..2_500 {
+    for request in ["DOOR OPEN", "DOOR CLOSE"] { ask(mechanic, request, "OK") }
+  }
+
+  ask_for_lines(mechanic, "TREND 20 500", 500)
+  ask_for_lines(mechanic, "TREND 1440 500", 7)
+  ask_for_lines(mechanic, "EVENTS", 200)
+  ask_for_lines(mechanic, "EVENTS 0", 200)
+
   // A script sends all of its requests at once, and is answered as it goes. They take seconds.
   script = net.connect("127.0.0.1", port)
   ask(script, "STATUS{"\nWAIT 1440".repeat(100)}", "OK time=2448:00:00")
@@ -51,6 +61,15 @@ fn main() {
 fn ask(client: net.Conn, request: Str, expected: Str) {
   client.add("{request}\n".bytes)
   check_reply(client, expected)
+}
+
+// A long reply can arrive in pieces.
+fn ask_for_lines(client: net.Conn, request: Str, count: Int) {
+  client.add("{request}\n".bytes)
+  var reply = next_reply(client)
+  while not reply.contains("\n") { reply.add(next_reply(client)) }
+  if not reply.starts_with("OK {count}\n") { panic("expected {count} lines, but got {reply}") }
+  while reply.count("\n") <= count { reply.add(next_reply(client)) }
 }
 
 fn check_reply(client: net.Conn, expected: Str) {
