@@ -1,5 +1,6 @@
 // The requests that change the cooler.
 import ./cooler { Cooler, after_seconds }
+import ./history { has_only_grown }
 import ./protocol { Command }
 import ./queries
 
@@ -55,6 +56,12 @@ pub fn run(edit cooler: Cooler, command: Command) -> Text {
 
   claim if command is :plant(_) | :repair(_) {
     cooler.plant.sensors() == (old cooler).plant.sensors()
+  }
+
+  // **The logbook.** No command changes an event, and these four don't add one.
+  claim has_only_grown(old cooler.events.all, cooler.events.all)
+  claim if command is :plant(_) | :repair(_) | :stock(_, _) | :defrost {
+    identical(cooler.events, old cooler.events)
   }
 
   match command {

@@ -9,6 +9,7 @@ import ./diagnosis { Cause, Finding }
 import ./events { EventLog }
 import ./evidence { Evidence, Sample }
 import ./faults { Fault }
+import ./history { has_only_grown }
 import ./plant { Plant }
 import ./queries
 import ./room { NoSpace, Pounds, StockTemperature }
@@ -40,6 +41,9 @@ pub type Cooler {
 }
   // Nothing takes time off the food's record.
   claim every method { @warmth.total_seconds >= old @warmth.total_seconds }
+
+  // Nothing changes an event once it's logged.
+  claim every method { has_only_grown(old @events.all, @events.all) }
 
   // The equipment has been given just what the controller decided, and the controller's timers
   // say what the equipment has really been through.

@@ -88,8 +88,9 @@ pub fn Plant.sensors(self) -> Sensors {
 
 // Reading all the sensors takes half of a second's work, so this reads just the ones that it needs.
 pub fn Plant.load(self) -> Load {
-  spec all = @sensors()
-  claim result == Load { box: all.box, food: all.food, is_door_open: all.is_door_open }
+  claim if @sensors() returns all {
+    result == Load { box: all.box, food: all.food, is_door_open: all.is_door_open }
+  }
 
   Load {
     box: reading(@room.air),
