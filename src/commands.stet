@@ -64,6 +64,10 @@ pub fn run(edit cooler: Cooler, command: Command) -> Text {
     identical(cooler.events, old cooler.events)
   }
 
+  // Only the passing of time changes the trend.
+  claim has_only_grown(old cooler.trend.all, cooler.trend.all)
+  claim if command is not :wait(_) { identical(cooler.trend, old cooler.trend) }
+
   match command {
     :wait(minutes) => {
       cooler.run(minutes * 60)

@@ -42,7 +42,11 @@ pub type Cooler {
   // Nothing takes time off the food's record.
   claim every method { @warmth.total_seconds >= old @warmth.total_seconds }
 
-  // Nothing changes an event once it's logged.
+  // Nothing changes a second or an event once it's in the logbook, and only time adds to the trend.
+  claim every method { has_only_grown(old @trend.all, @trend.all) }
+  claim every method except [run, step] {
+    @trend.all == old @trend.all and @closing_load == old @closing_load
+  }
   claim every method { has_only_grown(old @events.all, @events.all) }
 
   // The equipment has been given just what the controller decided, and the controller's timers
@@ -57,6 +61,10 @@ pub type Cooler {
   // The clock and the food's record count every second that the equipment has lived through.
   claim @plant.history.seconds == @seconds
   claim @plant.history.warm_seconds == @warmth.total_seconds
+
+  // So does the trend, and its warm time is the food's record.
+  claim @trend.seconds == @seconds
+  claim @trend.all.count(second => second.is_warm) == @warmth.total_seconds
 
   // No defrost is put down to a mechanic who didn't ask for it.
   claim every method except [request_defrost] {
@@ -78,6 +86,15 @@ pub fn Cooler.diagnose(self) -> List<Finding> {
 }
 
 pub fn Cooler.periods(self, minutes: PeriodMinutes, rows: RowCount) -> List<Period> {
+  claim trend.are_latest_periods(result, 60 * minutes, rows, @seconds)
+  claim every period in result {
+    if period.to % 60 == 0 {
+      trend.is_true_to(period, @trend.all)
+    } else {
+      trend.is_true_to(Period { ..period, cause: @trend.all[period.to - 1].cause }, @trend.all)
+    }
+  }
+
   var periods = @trend.periods(minutes, rows)
 
   // An unfinished minute hasn't been given its cause yet.
@@ -158,6 +175,18 @@ fn Cooler.step(edit self) {
   } else {
     @defrosts == old @defrosts
   }
+
+  // **The trend** gains this second, as the probes read it and the equipment lived it.
+  spec probes = (old @plant).sensors()
+  claim @trend.all.last() is some(second)
+    and second.box == probes.box
+    and second.food == probes.food
+    and second.is_door_open == probes.is_door_open
+    and second.is_warm == is_warm
+    and second.is_running == @plant.history.latest.compressor
+    and second.is_start
+      == (@plant.history.latest.compressor and not old @plant.history.latest.compressor)
+    and second.is_heating == @plant.history.latest.heater
 
   sensors = @plant.sensors()
   sample = Sample { at: @seconds, sensors, outputs: @controller.outputs }

@@ -20,6 +20,14 @@ pub fn run(cooler: Cooler, query: Query) -> Text {
 
   claim if query is :status { result == fields(status(cooler)) }
   claim if query is :warm { result == listing(warm_lines(cooler.warmth)) }
+  claim if query is :trend(length, rows) {
+    result == listing(cooler.periods(length, rows).map(period_line))
+  }
+
+  claim if query is :latest_events { result == listing(cooler.events.latest().map(event_line)) }
+  claim if query is :events_after(number) {
+    result == listing(cooler.events.after(number).map(event_line))
+  }
 
   match query {
     :status => fields(status(cooler))

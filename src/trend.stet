@@ -1,6 +1,7 @@
 // The logbook's trend: a week of minutes, which are put together to make longer periods.
 import shared_state { Table, Visitor }
 import ./diagnosis { Cause }
+import ./history { has_only_grown }
 import ./signals { Sensors }
 import ./units { Reading }
 
@@ -43,6 +44,46 @@ pub type Trend {
 
   // By their number on the clock, from 0. The last one may be unfinished.
   minutes: Table<Int, Period> = Table(),
+  pub readonly all: ProofOnly<List<Second>> = proof_only([]),
+}
+  claim @seconds == @all.size
+
+  // Just the minutes that began in the last 168 hours are kept, and each sums up its own seconds.
+  claim every number: Int {
+    @minutes.has(number) == is_within_week(60 * number, @seconds)
+  }
+  claim every number: Int {
+    if @minutes.get(number) is some(minute) {
+      minute.from == 60 * number
+        and minute.to == min(minute.from + 60, @seconds)
+        and is_true_to(minute, @all)
+    }
+  }
+
+spec fn is_within_week(from: Int, now: Int) -> Bool {
+  0 <= from < now and now - from <= 168 * 3_600
+}
+
+// Whether the period says what happened in its part of `all`, which is every second since 0:00:00.
+pub spec fn is_true_to(period: Period, all: [Second]) -> Bool {
+  0 <= period.from < period.to <= all.size and sums_up(period, all[period.from..period.to])
+}
+
+spec fn sums_up(period: Period, seconds: [Second]) -> Bool {
+  opaque
+
+  period.run_seconds == seconds.count(second => second.is_running)
+    and period.heater_seconds == seconds.count(second => second.is_heating)
+    and period.door_seconds == seconds.count(second => second.is_door_open)
+    and period.warm_seconds == seconds.count(second => second.is_warm)
+    and period.starts == seconds.count(second => second.is_start)
+    and seconds.all(second => period.box_min <= second.box <= period.box_max)
+    and seconds.all(second => second.food <= period.food_max)
+    and seconds.any(second => second.box == period.box_min)
+    and seconds.any(second => second.box == period.box_max)
+    and seconds.any(second => second.food == period.food_max)
+    and period.gauges == seconds.filter_map(second => second.gauges).last()
+    and period.cause == seconds.last()?.cause
 }
 
 pub fn Trend.new() -> Trend { Trend {} }
@@ -50,14 +91,20 @@ pub fn Trend.new() -> Trend { Trend {} }
 pub fn Trend.visit_tables(edit self, edit visitor: Visitor) { @minutes.visit(edit visitor) }
 
 pub fn Trend.record(edit self, second: Second) {
+  claim @all == old @all + [second]
+
   number = @seconds / 60
   period = period_of(@seconds, second)
+  @all = proof_only(@all + [second])
+  prove @all[period.from..period.to] == [second]
+  prove is_true_to(period, @all)
   if @seconds % 60 == 0 {
     @minutes.put(number, period)
     @minutes.remove(number - kept_minutes)
   } else {
     edit minute = @minutes.at_to_edit(number)
-    minute = joined(minute, period)
+    prove is_true_to(minute, @all)
+    minute = joined(minute, period, @all)
   }
 
   @seconds += 1
@@ -65,6 +112,9 @@ pub fn Trend.record(edit self, second: Second) {
 
 // The latest periods that began within the week, oldest first.
 pub fn Trend.periods(self, minutes: PeriodMinutes, rows: RowCount) -> List<Period> {
+  claim are_latest_periods(result, 60 * minutes, rows, @seconds)
+  claim every period in result { is_true_to(period, @all) }
+
   minutes_begun = @seconds.ceil_div(60)
   end = minutes_begun.ceil_div(minutes)
   first = max(end - rows, max(minutes_begun - kept_minutes, 0).ceil_div(minutes))
@@ -74,13 +124,38 @@ pub fn Trend.periods(self, minutes: PeriodMinutes, rows: RowCount) -> List<Perio
   })
 }
 
+// Whether these cut up the time until now with no gap or overlap, and go back as far as they may.
+pub spec fn are_latest_periods(periods: [Period], length: Int, rows: Int, now: Int) -> Bool {
+  if periods.size == 0 { return now == 0 }
+  from = periods[0].from
+  length > 0
+    and from % length == 0
+    and is_within_week(from, now)
+    and (periods.size == rows or (periods.size < rows and not is_within_week(from - length, now)))
+    and periods[periods.size - 1].to == now
+    and (every i in 1..periods.size { periods[i].from == periods[i - 1].to })
+    and every period in periods { period.to == min(period.from + length, now) }
+}
+
 fn Trend.joined_minutes(self, first: Int, end: Int) -> Period {
+  proved require first < end and is_within_week(60 * first, @seconds) and 60 * (end - 1) < @seconds
+  claim result.from == 60 * first and result.to == min(60 * end, @seconds)
+  claim is_true_to(result, @all)
+
   var period = @minutes.at(first)
-  for number in first + 1..end { period = joined(period, @minutes.at(number)) }
+  for number in first + 1..end {
+    invariant period.from == 60 * first and period.to == min(60 * number, @seconds)
+    invariant is_true_to(period, @all)
+
+    period = joined(period, @minutes.at(number), @all)
+  }
+
   period
 }
 
 fn period_of(at: Int, second: Second) -> Period {
+  claim sums_up(result, [second])
+
   Period {
     from: at,
     to: at + 1,
@@ -101,7 +176,11 @@ fn one_if(is_so: Bool) -> Int {
   if is_so { 1 } else { 0 }
 }
 
-fn joined(earlier: Period, later: Period) -> Period {
+fn joined(earlier: Period, later: Period, all: ProofOnly<List<Second>>) -> Period {
+  proved require is_true_to(earlier, all) and is_true_to(later, all) and earlier.to == later.from
+  claim result.from == earlier.from and result.to == later.to and is_true_to(result, all)
+
+  prove all[earlier.from..later.to] == all[earlier.from..earlier.to] + all[later.from..later.to]
   Period {
     from: earlier.from,
     to: later.to,
@@ -116,4 +195,16 @@ fn joined(earlier: Period, later: Period) -> Period {
     gauges: later.gauges else earlier.gauges,
     cause: later.cause,
   }
+}
+
+// So a finished period reads the same whenever it's asked for, until it ages out.
+pub proof fn later_seconds_change_no_period(
+  first: Period,
+  again: Period,
+  before: [Second],
+  after: [Second],
+) {
+  require has_only_grown(before, after), first.from == again.from, first.to == again.to
+  require is_true_to(first, before), is_true_to(again, after)
+  claim first == again
 }
