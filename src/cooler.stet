@@ -3,14 +3,16 @@ part honesty
 
 import shared_state { Visitor }
 import ./alarms { Alarm, Alarms, NotRaised }
+import ./commands
 import ./controller { Controller }
 import ./defrost { AlreadyDefrosting }
 import ./diagnosis { Cause, Finding }
-import ./events { EventLog }
+import ./events { Event, EventLog }
 import ./evidence { Evidence, Sample }
 import ./faults { Fault }
 import ./history { has_only_grown }
 import ./plant { Plant }
+import ./protocol { Command, Query }
 import ./queries
 import ./room { NoSpace, Pounds, StockTemperature }
 import ./schedule { Defrost, Interval }
@@ -127,7 +129,7 @@ pub fn Cooler.acknowledge(edit self, alarm: Alarm) fails NotRaised {
 }
 
 pub fn Cooler.acknowledge_all(edit self) {
-  for alarm in @alarms.ringing() { @events.add(@seconds, :acknowledged(alarm)) }
+  @events.add_all(@seconds, @alarms.ringing().map(alarm => Event.acknowledged(alarm)))
   @alarms.acknowledge_all()
 }
 

@@ -48,6 +48,10 @@ pub fn EventLog.add(edit self, at: Int, event: Event) {
   @kept.remove(@count - max_kept)
 }
 
+pub fn EventLog.add_all(edit self, at: Int, events: [Event]) {
+  for event in events { @add(at, event) }
+}
+
 pub fn EventLog.latest(self) -> List<LoggedEvent> {
   claim result == @all[max(@all.size - 200, 0)..]
 

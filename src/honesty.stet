@@ -1,7 +1,8 @@
-// Proves that the diagnosis comes from the instruments. Nothing calls these functions.
+// Proves that the diagnosis and the logbook come from the instruments. Nothing calls these
+// functions.
 //
 // Take two coolers with any plants at all: other faults, other frost, other food. For as long as
-// their instruments have read the same, they give the same diagnosis.
+// their instruments have read the same, they give the same diagnosis and keep the same logbook.
 part of cooler
 
 // What the instruments have led the two to remember. It leaves out the plants.
@@ -37,4 +38,67 @@ pub fn same_readings_leave_same_memories(edit one: Cooler, edit other: Cooler) -
   prove one.evidence == other.evidence
   prove one.defrosts == other.defrosts
   proof_only(remember_the_same(one, other))
+}
+
+// ## The logbook
+
+// The logbook, and all else that goes into it. This leaves out the plants too.
+pub spec fn have_logged_the_same(one: Cooler, other: Cooler) -> Bool {
+  remember_the_same(one, other)
+    and identical(one.trend, other.trend)
+    and identical(one.events, other.events)
+    and one.alarms == other.alarms
+    and one.warmth == other.warmth
+    and one.door_open_seconds == other.door_open_seconds
+    and one.closing_load == other.closing_load
+}
+
+pub fn same_logbooks_give_same_replies(
+  one: Cooler,
+  other: Cooler,
+  query: Query,
+) -> ProofOnly<Bool> {
+  proved require have_logged_the_same(one, other)
+  claim result
+
+  if query is not :trend(_, _) | :latest_events | :events_after(_) { return proof_only(true) }
+  first_reply = queries.run(one, query)
+  second_reply = queries.run(other, query)
+  proof_only(first_reply == second_reply)
+}
+
+// A period's cause is from its last second's end, so the readings have to agree then as well.
+pub fn same_readings_leave_same_logbooks(edit one: Cooler, edit other: Cooler) -> ProofOnly<Bool> {
+  proved require have_logged_the_same(one, other)
+  claim result
+
+  if one.plant.sensors() != other.plant.sensors() { return proof_only(true) }
+  one.step()
+  other.step()
+  if one.plant.sensors() != other.plant.sensors() { return proof_only(true) }
+  prove one.seconds == other.seconds
+  prove identical(one.controller, other.controller)
+  prove one.evidence == other.evidence
+  prove one.defrosts == other.defrosts
+  prove one.warmth == other.warmth
+  prove one.closing_load == other.closing_load
+  prove identical(one.trend, other.trend)
+  prove one.alarms == other.alarms
+  prove identical(one.events, other.events)
+  proof_only(have_logged_the_same(one, other))
+}
+
+pub fn same_commands_leave_same_logbooks(
+  edit one: Cooler,
+  edit other: Cooler,
+  command: Command,
+) -> ProofOnly<Bool> {
+  proved require have_logged_the_same(one, other)
+  claim result
+
+  // A wait is only steps, which are covered above.
+  if command is :wait(_) or one.plant.sensors() != other.plant.sensors() { return proof_only(true) }
+  _ = commands.run(edit one, command)
+  _ = commands.run(edit other, command)
+  proof_only(have_logged_the_same(one, other))
 }
