@@ -208,7 +208,7 @@ fn Cooler.step(edit self) {
     @events.add(sample.at, :defrost_ended(defrost.ending))
   }
 
-  // A diagnosis takes several times as long as a step, so it's only made once a minute.
+  // A diagnosis words its reasons, which is too slow to do in every second.
   @closing_load = @plant.load()
   cause = if @seconds % 60 == 0 {
     first_cause(@seconds, @closing_load, @evidence, @defrosts)

@@ -18,9 +18,9 @@ pub type Event =
 pub data LoggedEvent { number: Int, at: Int, event: Event }
 
 pub type EventLog {
-  pub readonly count: Int = 0,              // This includes the ones that have aged out.
+  pub readonly count: Int = 0,  // This includes the ones that have aged out.
   kept: Table<Int, LoggedEvent> = Table(),  // by number
-  pub readonly all: ProofOnly<List<LoggedEvent>> = proof_only([]),
+  pub readonly all: ProofOnly<List<LoggedEvent>> = proof_only([]),  // as if none ever aged out
 }
   // Events are numbered from 1, with no number skipped or used twice.
   claim @count == @all.size

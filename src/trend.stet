@@ -44,7 +44,7 @@ pub type Trend {
 
   // By their number on the clock, from 0. The last one may be unfinished.
   minutes: Table<Int, Period> = Table(),
-  pub readonly all: ProofOnly<List<Second>> = proof_only([]),
+  pub readonly all: ProofOnly<List<Second>> = proof_only([]),  // every second since 0:00:00
 }
   claim @seconds == @all.size
 
@@ -145,7 +145,7 @@ fn Trend.joined_minutes(self, first: Int, end: Int) -> Period {
   var period = @minutes.at(first)
   for number in first + 1..end {
     invariant period.from == 60 * first and period.to == min(60 * number, @seconds)
-    invariant is_true_to(period, @all)
+    invariant is_true_to(period, @all)  // It sums up the minutes that have been joined so far.
 
     period = joined(period, @minutes.at(number), @all)
   }
@@ -180,6 +180,7 @@ fn joined(earlier: Period, later: Period, all: ProofOnly<List<Second>>) -> Perio
   proved require is_true_to(earlier, all) and is_true_to(later, all) and earlier.to == later.from
   claim result.from == earlier.from and result.to == later.to and is_true_to(result, all)
 
+  // Counts and extremes over the whole follow from those over its two parts.
   prove all[earlier.from..later.to] == all[earlier.from..earlier.to] + all[later.from..later.to]
   Period {
     from: earlier.from,
