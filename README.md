@@ -3,6 +3,7 @@
 A simulated R-404A cold room whose coil gathers frost, and the controller that runs it. The controller
 meters refrigerant, rests the compressor between runs, and learns when to defrost. Over TCP, a mechanic
 can poll it, open its door, add warm stock, plant faults, and see whether the diagnosis finds them.
+A logbook keeps the last week, to be read afterwards.
 
 ## Running it
 
@@ -42,6 +43,8 @@ pounds. Times are `h:mm:ss` on the cooler's clock.
 | `DEFROSTS` | The latest 20 defrosts: how long each took, how it ended, and the interval learned from it |
 | `WARM` | All the minutes that any food has spent above 41 °F, and the latest warm spells |
 | `ALARMS` | The alarms that are active or unacknowledged: `food_warm`, `door_open`, `high_pressure`, `low_pressure` and `defrost_timeout` |
+| `TREND minutes rows` | The latest 1 to 500 periods, of 1 to 1440 minutes each. See the logbook, below |
+| `EVENTS`, `EVENTS n` | The latest 200 events, or the oldest 200 that are kept and numbered above n |
 | `ACK alarm`, `ACK ALL` | Acknowledges alarms |
 | `WAIT minutes` | Skips ahead by 1 to 1440 minutes, and replies as `STATUS` does |
 | `DOOR OPEN`, `DOOR CLOSE` | Moves the door |
@@ -56,6 +59,30 @@ The modes are `idle`, `resting`, `cooling`, `defrosting`, `dripping`, `fan_delay
 
 The errors are `usage`, `no_space` (for stock), `defrosting` and `not_raised` (for an alarm). After
 `unknown`, `too_long` (over 256 bytes) or `busy` (too many clients), the connection is closed.
+
+## The logbook
+
+`TREND` cuts the clock into periods from 0:00:00, and lists the latest ones, oldest first. The last may be
+unfinished, and one that began more than 168 hours ago is left out. A row has these pairs:
+
+| Pairs | What they say |
+|-|-|
+| `from`, `to` | The period holds each second that begins at or after `from` and before `to` |
+| `box_min`, `box_max`, `food_max` | The extremes of the readings at the start of those seconds |
+| `run`, `heater`, `door`, `warm` | How long the compressor ran, the heater was on, the door was open, and the food was warm as `WARM` counts it |
+| `starts` | How often the compressor started |
+| `suction`, `head`, `superheat`, `subcooling` | The period's latest gauges of the kind that `DIAGNOSE` reports as `gauges_read`, or `none` |
+| `cause` | What `DIAGNOSE` ranked first as the period's last second ended, or `none` |
+
+Events are numbered from 1, and the latest 5,000 are kept. `EVENTS` lists them oldest first, each as
+`number=… time=… event=…`. To carry on where you left off, give it the last number that you saw.
+
+| Event | When it's logged |
+|-|-|
+| `door_opened`, `door_closed` | A command really moves the door |
+| `defrost_started` with `started_by`, `defrost_ended` with `ended_by` | The heater goes on or off. The words and times agree with `DEFROSTS` |
+| `alarm_began`, `alarm_ended`, with `alarm` | An alarm becomes active or stops being so, even if it's still listed or is acknowledged. Those in the same second go in the order of the `ALARMS` row above |
+| `acknowledged` with `alarm` | An `ACK` silences an alarm. Several go in the order in which `ALARMS` listed them |
 
 ## What's proved
 
@@ -111,6 +138,21 @@ the list of spells are only tested.
 - `DIAGNOSE` lists its causes with higher scores first, and a tie always goes the same way.
 
 Which causes are found, and their scores, are only tested.
+
+**The logbook.**
+- `TREND`'s periods run up to now with no gap or overlap, and go back as far as `rows` and the 168 hours
+  allow. Each row's times, starts and extremes are exactly those of its own seconds, as the probes read
+  them and the equipment was given them. So a longer period is just its minutes put together.
+- The trend's warm seconds are the very ones that `WARM` counts.
+- A finished period reads the same until it ages out, and no command but `WAIT` changes the trend at all.
+- Events are numbered from 1 with none skipped or reused, and nothing changes one. Just the latest 5,000
+  are kept, and `EVENTS` lists the ones that it should. `PLANT`, `REPAIR` and `STOCK` add none.
+- It gives away no planted fault. Two coolers whose instruments have read the same, and that were given
+  the same commands, give the same replies to `TREND` and `EVENTS`, whatever faults they have.
+  src/honesty.stet proves this for each second, each command and the replies.
+
+Which gauges and cause a second is given, and which events are logged and when, are only tested, against
+polling every second. That the logbook's memory stops growing, and its speed, were measured by hand.
 
 All of these stop short of the network: parsing a request, joining a reply's parts and sending it are only
 tested.
