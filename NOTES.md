@@ -1,11 +1,13 @@
 # Notes
 
 ## Open questions
-None.
+- Should `FANS ON` shorten the fans' wait after a defrost? The ticket doesn't mention defrosts, so rule 2
+  stands as it was: the fans stay off until the compressor is running and the coil reads 30 °F or less. So
+  a box that's idle, resting or tripped after a defrost has still air until its next run, even on `ON`.
 
 ## Rules that must always hold
 1. The defrost heater and the compressor never run together.
-2. After a defrost, the fans wait until the coil is cold again.
+2. After a defrost, the fans wait until the coil is cold again, on either `FANS` setting.
 3. Every defrost ends, by temperature or by its time limit.
 4. The compressor is never restarted before it has rested.
 5. The minutes that the food spent warm are all recorded, and acknowledging an alarm never erases them.
@@ -16,6 +18,8 @@ None.
 9. No request, `ACK` included, changes a finished period or an event. They only age out.
 10. The logbook gives away no planted fault. It shows only what the instruments read, what the controller
     did, and what the mechanic did to the door and the alarms.
+11. The `FANS` setting is for the fans alone. The compressor starts and stops by the same rules on either.
+12. Choosing or changing that setting never makes the diagnosis rank first a part that was never broken.
 
 ## Other rules
 - Nothing is saved. A restart gives a new cooler with new food, no warm minutes and an empty logbook.
@@ -27,7 +31,8 @@ None.
 - A pressure trip's gauges count, however unsettled they are. So if one fault is mended just before
   another trips, a sound part can be listed under the real cause until the next trip.
 - The kitchen is always at 80 °F, and the condenser's air at 85 °F. The box holds 1,500 pounds of food.
-- The compressor starts at 38 °F and stops at 35 °F. The evaporator's fans stop with it.
+- The compressor starts at 38 °F and stops at 35 °F. On `FANS AUTO` the evaporator's fans stop with it.
+  On `FANS ON` they stop only for a defrost and the wait after it.
 - The valve aims for 8 °F of superheat, and is shut while the compressor is stopped.
 - The pressure switches reset by themselves, at 300 psig of head and at 30 psig of suction.
 - The first defrost comes after four hours of running time. The coil then drips for two minutes, and
@@ -45,6 +50,8 @@ None.
 - The diagnosis lags a fault and its repair. It needs four steady minutes of running or a pressure trip
   for the gauges, a defrost for the heater, and a whole off cycle with cold food for the gasket. A jump
   in any current, or in the liquid's temperature after the drier, starts the four minutes again.
+- An off cycle in which the fans were switched on for even a second says nothing about the gasket. So
+  after `FANS AUTO`, the first that counts is the one after the compressor's next stop.
 - Causes that score under 20 aren't listed, and one fault can hide another until it's repaired.
 - `warm_stock` is any food that's well above the air, such as stored food that's recovering from a fault.
 - Other clients' commands can fall between the hours of a long `WAIT`. One that can't finish in a
