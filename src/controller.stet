@@ -17,6 +17,9 @@ const high_reset: Reading = 300.0
 const low_trip: Reading = 5.0
 const low_reset: Reading = 30.0
 
+// Whether the evaporator's fans stop with the compressor, or stay on between its runs.
+pub type FanSetting = auto | on
+
 pub type Controller {
   pub readonly outputs: Outputs = Outputs {},
   pub readonly wants_cooling: Bool = false,
@@ -27,6 +30,8 @@ pub type Controller {
 
   // How long the compressor has been stopped. A new one has rested.
   pub readonly rest_seconds: Int = min_rest_seconds,
+
+  pub readonly fan_setting: FanSetting = :auto,
 
   // After a defrost, the fans would blow the coil's heat and water over the food.
   pub readonly are_fans_held: Bool = false,
@@ -48,11 +53,11 @@ pub type Controller {
   claim if @outputs.heater { @are_fans_held }
   claim if @are_fans_held { not @outputs.fans }
 
-  // Outside the fan delay, the fans run just when the compressor does.
-  claim if not @are_fans_held { @outputs.fans == @outputs.compressor }
+  // Outside the fan delay, the compressor never runs without the fans.
+  claim if @outputs.compressor and not @are_fans_held { @outputs.fans }
 
   // Nothing runs while the coil drips.
-  claim if @defroster.phase is :dripping { @outputs == Outputs {} }
+  claim if @defroster.phase is :dripping { @are_fans_held and @outputs == Outputs {} }
 
 pub fn Controller.new() -> Controller { Controller {} }
 
@@ -68,6 +73,13 @@ pub fn Controller.request_defrost(edit self) fails AlreadyDefrosting {
   claim @defroster.trigger == if succeeds { :mechanic } else { old @defroster.trigger }
 
   @defroster.request()
+}
+
+pub fn Controller.set_fans(edit self, setting: FanSetting) {
+  // The fans follow in the next step. Until then nothing is switched, and no timer is reset.
+  claim identical(self, Controller { ..old self, fan_setting: setting })
+
+  @fan_setting = setting
 }
 
 // Returns the defrost that has just ended, if there is one.
@@ -153,6 +165,13 @@ pub fn Controller.step(edit self, sensors: Sensors) -> Defrost? {
       and @are_fans_held == not @outputs.fans
   }
 
+  // **The setting.** Outside a defrost and that delay, the fans always run on ON, and just when the
+  // compressor does on AUTO.
+  claim @fan_setting == old @fan_setting
+  claim if not old @are_fans_held and not @outputs.heater {
+    @outputs.fans == (@fan_setting is :on or @outputs.compressor) and not @are_fans_held
+  }
+
   ended = @defroster.step(sensors.coil, @outputs.compressor)
   heater = @defroster.phase is :heating
 
@@ -175,7 +194,7 @@ pub fn Controller.step(edit self, sensors: Sensors) -> Defrost? {
 
   @outputs = Outputs {
     compressor,
-    fans: compressor and not @are_fans_held,
+    fans: (compressor or @fan_setting is :on) and not @are_fans_held,
     heater,
     valve: if compressor { @valve.step(sensors.superheat()) } else { 0 },
   }

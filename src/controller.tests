@@ -125,3 +125,58 @@ test "the first defrost comes after four hours of running, and idle time doesn't
   controller.run(1, running)
   expect controller.outputs.heater
 }
+
+// ## The fans' setting
+
+test "on ON the fans run in a cold box, through a rest and after a trip, and on AUTO they don't" {
+  stopping = each(
+    Sensors { ..running, box: 35.0 },
+    Sensors { ..running, head: 425.0 },
+    Sensors { ..running, suction: 5.0 },
+  )
+  setting = each(FanSetting.all)
+  var controller = Controller.new()
+  controller.set_fans(setting)
+  controller.run(60, running)
+  for sensors in [stopping, running] {
+    controller.run(60, sensors)
+    expect controller.outputs == Outputs { fans: setting is :on }
+  }
+}
+
+test "a new setting reaches the fans in the next second" {
+  var controller = Controller.new()
+  for setting in [FanSetting.on, :auto] {
+    before = controller.outputs
+    controller.set_fans(setting)
+    expect controller.outputs == before
+
+    controller.run(1, Sensors { ..running, box: 36.0 })
+    expect controller.outputs == Outputs { fans: setting is :on }
+  }
+}
+
+test "on ON the fans still stop for a defrost, and wait for a cold coil and the compressor" {
+  var controller = Controller.new()
+  controller.set_fans(:on)
+  controller.run(60, running)
+  controller.request_defrost()
+  controller.run(600, running)
+  expect controller.outputs == Outputs { heater: true }
+
+  coils: List<Reading> = [50.0, 28.0]
+  for coil in coils {
+    controller.run(600, Sensors { ..running, box: 35.0, coil })
+    expect controller.outputs == Outputs {}
+  }
+
+  for setting in [FanSetting.auto, :on] {
+    controller.set_fans(setting)
+    controller.run(600, Sensors { ..running, coil: 30.1 })
+    expect controller.outputs.compressor and not controller.outputs.fans
+  }
+
+  controller.run(1, running)
+  controller.run(1, Sensors { ..running, box: 35.0 })
+  expect controller.outputs == Outputs { fans: true }
+}

@@ -4,7 +4,7 @@ part honesty
 import shared_state { Visitor }
 import ./alarms { Alarm, Alarms, NotRaised }
 import ./commands
-import ./controller { Controller }
+import ./controller { Controller, FanSetting }
 import ./defrost { AlreadyDefrosting }
 import ./diagnosis { Cause, Finding }
 import ./events { Event, EventLog }
@@ -122,6 +122,7 @@ pub fn Cooler.add_stock(edit self, pounds: Pounds, temperature: StockTemperature
 pub fn Cooler.plant_fault(edit self, fault: Fault) { @plant.faults.plant(fault) }
 pub fn Cooler.repair_fault(edit self, fault: Fault) { @plant.faults.repair(fault) }
 pub fn Cooler.request_defrost(edit self) fails AlreadyDefrosting { @controller.request_defrost() }
+pub fn Cooler.set_fans(edit self, setting: FanSetting) { @controller.set_fans(setting) }
 
 pub fn Cooler.acknowledge(edit self, alarm: Alarm) fails NotRaised {
   if @alarms.ringing().has(alarm) { @events.add(@seconds, :acknowledged(alarm)) }

@@ -71,7 +71,7 @@ fn mode(controller: Controller) -> Str {
   match controller.defroster.phase {
     :heating => "defrosting"
     :dripping => "dripping"
-    :waiting if controller.outputs.fans => "cooling"
+    :waiting if controller.outputs.compressor and controller.outputs.fans => "cooling"
     :waiting if controller.outputs.compressor => "fan_delay"
     :waiting if controller.is_head_high => "high_pressure"
     :waiting if controller.is_suction_low => "low_pressure"
