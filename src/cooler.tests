@@ -378,3 +378,42 @@ test "whenever a fault comes and goes, no other cause is ever ranked first" (pau
     }
   }
 }
+
+// ## Diagnosis and the fans' setting
+
+// Food that's only just cold enough for an off cycle to be timed warms the box almost as fast as a
+// torn gasket does. A few seconds of the fans, which use up the coil's cold, made the difference.
+test "going back to AUTO just after the compressor stops doesn't blame a sound gasket" {
+  var cooler = Cooler.new()
+  cooler.set_fans(:on)
+  cooler.run(2_231)
+  cooler.add_stock(2_000, 76)
+  cooler.plant_fault(:dirty_condenser)
+  cooler.run(39_343)
+  cooler.repair_fault(:dirty_condenser)
+  while cooler.plant.sensors().food > 37.2 or cooler.plant.sensors().box > 35.0 { cooler.step() }
+
+  for _ in 0..minute {
+    cooler.step()
+    var switched = copy cooler
+    switched.set_fans(:auto)
+    for _ in 0..hour / minute {
+      switched.run(minute)
+      expect switched.causes().is_empty()
+    }
+  }
+}
+
+test "a torn gasket is found, and a mended one cleared, only on AUTO" {
+  var cooler = with_faults([:torn_gasket])
+  for causes in [List<Text>(), ["torn_gasket"]] {
+    cooler.set_fans(:on)
+    cooler.run(3 * hour)
+    expect cooler.causes() == causes
+
+    cooler.set_fans(:auto)
+    cooler.run(hour)
+    expect cooler.causes() != causes
+    cooler.repair_fault(:torn_gasket)
+  }
+}

@@ -26,12 +26,18 @@ pub type Evidence {
   steady_seconds: Int = 0,
   previous: Sensors? = none,
   warming_since: Int? = none,
+  is_off_cycle_fanned: Bool = false,  // whether the fans have run since the compressor last did
 }
 
 pub fn Evidence.new() -> Evidence { Evidence {} }
 
 // `sample.outputs` are those of the second that led to its readings.
 pub fn Evidence.observe(edit self, sample: Sample, has_tripped: Bool) {
+  // **The gasket** is never judged from an off cycle in which the fans have run.
+  claim @is_off_cycle_fanned
+    == (not sample.outputs.compressor and (sample.outputs.fans or old @is_off_cycle_fanned))
+  claim if @is_off_cycle_fanned { @warm_up == old @warm_up and @warming_since is none }
+
   outputs = sample.outputs
   is_steady =
     outputs.compressor and @previous is some(previous) and not has_jumped(previous, sample.sensors)
@@ -40,6 +46,9 @@ pub fn Evidence.observe(edit self, sample: Sample, has_tripped: Bool) {
 
   if @steady_seconds >= settling_seconds or (outputs.compressor and has_tripped) { @run = sample }
   if outputs.heater { @heating = sample }
+
+  // The fans use up the cold that's left in the coil, so the box warms faster even after they stop.
+  @is_off_cycle_fanned = not outputs.compressor and (outputs.fans or @is_off_cycle_fanned)
   @time_warm_up(sample)
 }
 
@@ -54,7 +63,7 @@ fn has_jumped(before: Sensors, after: Sensors) -> Bool {
 
 fn Evidence.time_warm_up(edit self, sample: Sample) {
   sensors = sample.sensors
-  if sensors.is_door_open or sensors.food > cold_food {
+  if sensors.is_door_open or sensors.food > cold_food or @is_off_cycle_fanned {
     @warming_since = none
   } else if sensors.box <= warm_up_from {
     @warming_since = sample.at  // This is the reading that stops the compressor.

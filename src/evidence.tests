@@ -39,6 +39,20 @@ test "a warm-up is timed only if nothing but the walls and the shut door warmed 
   expect evidence.warm_up?.seconds == expected
 }
 
+test "an off cycle in which the fans ran isn't timed, even from when they stopped, but the next is" {
+  cold = Sensors { ..running, box: 35.0 }
+  var evidence = Evidence.new()
+  evidence.see(0, cold, cooling)
+  evidence.see(1, cold, Outputs { fans: true })
+  evidence.see(2, cold, Outputs {})
+  evidence.see(600, running, Outputs {})
+  expect evidence.warm_up is none
+
+  evidence.see(1_300, cold, cooling)
+  evidence.see(2_000, running, Outputs {})
+  expect evidence.warm_up?.seconds == 700
+}
+
 test "a jump in a current or at the drier starts the four minutes again, and the old gauges stay" {
   changed = each(
     Sensors { ..running, compressor_amps: 5.1 },
