@@ -52,6 +52,10 @@
   in any current, or in the liquid's temperature after the drier, starts the four minutes again.
 - An off cycle in which the fans were switched on for even a second says nothing about the gasket. So
   after `FANS AUTO`, the first that counts is the one after the compressor's next stop.
+- `ON` melts the frost between runs, so the defrost interval grows, up to 16 hours. Back on `AUTO`, the
+  coil can then really ice up and a defrost can time out, until the interval has been learned again. So
+  once the fans have ever run without the compressor, a timeout counts only against a heater that draws
+  no current.
 - Causes that score under 20 aren't listed, and one fault can hide another until it's repaired.
 - `warm_stock` is any food that's well above the air, such as stored food that's recovering from a fault.
 - Other clients' commands can fall between the hours of a long `WAIT`. One that can't finish in a

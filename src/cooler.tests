@@ -417,3 +417,42 @@ test "a torn gasket is found, and a mended one cleared, only on AUTO" {
     cooler.repair_fault(:torn_gasket)
   }
 }
+
+// On ON the frost melts between runs, so the defrosts are short and the interval grows to 16 hours.
+// That's more frost than one defrost can clear, once the fans stop again and the door is in use.
+test "a defrost that times out after a spell on ON isn't blamed on a sound heater" {
+  setting = each(FanSetting.all)
+  var cooler = Cooler.new()
+  cooler.set_fans(setting)
+  cooler.run(4 * day)
+  cooler.set_fans(:auto)
+  for at in 0..3 * day / minute {
+    cooler.move_door(at % 60 == 0)
+    cooler.run(minute)
+    expect cooler.causes().first() is none | some("door_open") | some("iced_coil")
+  }
+
+  expect cooler.has_raised(:defrost_timeout) == (setting is :on)
+}
+
+test "after a spell on ON, a dead heater and its timeout get their full score" {
+  var cooler = with_faults([:dead_heater])
+  cooler.set_fans(:on)
+  cooler.run(hour)
+  cooler.request_defrost()
+  cooler.run(hour)
+  expect cooler.diagnose().first() is some(Finding { cause: :dead_heater, score: 100, .. })
+}
+
+test "until the fans have run without the compressor, a timeout counts against a working heater" {
+  var cooler = with_faults([:dead_heater])
+  cooler.set_fans(:on)
+  cooler.run(minute)
+  cooler.set_fans(:auto)
+  cooler.request_defrost()
+  cooler.run(hour)
+  cooler.repair_fault(:dead_heater)
+  cooler.request_defrost()
+  cooler.run(minute)
+  expect cooler.diagnose().first() is some(Finding { cause: :dead_heater, score: 35, .. })
+}

@@ -47,7 +47,10 @@ pub fn diagnose(now: Int, load: Load, evidence: Evidence, defrost: Defrost?) -> 
     if run.outputs.fans { findings += judge_airflow(run) }
   }
 
-  if evidence.heating is some(heating) { findings.push(judge_heater(heating, defrost)) }
+  if evidence.heating is some(heating) {
+    findings.push(judge_heater(heating, defrost, evidence.have_fans_run_alone))
+  }
+
   if evidence.warm_up is some(warm_up) { findings.push(judge_gasket(warm_up)) }
   ranked(findings)
 }
@@ -182,12 +185,16 @@ fn judge_airflow(run: Sample) -> List<Finding> {
   ]
 }
 
-fn judge_heater(heating: Sample, defrost: Defrost?) -> Finding {
+// Fans that run alone melt the frost, so the schedule learns an interval that can be too long for a
+// sound heater. Each later interval is learned from that one, so from then on a timeout only counts
+// against a heater that draws nothing.
+fn judge_heater(heating: Sample, defrost: Defrost?, have_fans_run_alone: Bool) -> Finding {
   amps = heating.sensors.evaporator_amps
   has_timed_out = defrost?.ending == :time_limit
   reason = "heater at {amps} A{if has_timed_out { ", last defrost ran out of time" } else { "" }}"
-  symptom = if has_timed_out { 1.0 } else { 0.0 }
-  finding(:dead_heater, symptom, draws_nothing(F64(amps)), heating.at, reason)
+  heater_dead = draws_nothing(F64(amps))
+  symptom = if not has_timed_out { 0.0 } else if have_fans_run_alone { heater_dead } else { 1.0 }
+  finding(:dead_heater, symptom, heater_dead, heating.at, reason)
 }
 
 // No instrument sees the gasket, so this is only ever a symptom, backed by half a check.
