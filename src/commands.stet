@@ -1,4 +1,5 @@
 // The requests that change the cooler.
+import ./controller { with_setting }
 import ./cooler { Cooler, after_seconds }
 import ./history { has_only_grown }
 import ./protocol { Command }
@@ -34,7 +35,7 @@ pub fn run(edit cooler: Cooler, command: Command) -> Text {
   }
 
   // The next defrost is the mechanic's once DEFROST has been accepted. It teaches nothing by
-  // itself, and the other commands leave the controller alone.
+  // itself, and the other commands but FANS leave the controller alone.
   spec was = old cooler.controller.defroster
   claim if command is :defrost {
     (result == "OK") == (was.phase is :waiting)
@@ -45,8 +46,17 @@ pub fn run(edit cooler: Cooler, command: Command) -> Text {
   }
 
   claim if command is not :defrost { Cooler.request_defrost never called }
-  claim if command is not :wait(_) | :defrost {
+  claim if command is not :wait(_) | :defrost | :set_fans(_) {
     identical(cooler.controller, old cooler.controller)
+  }
+
+  // **The fans' setting** lasts until FANS changes it, and FANS changes nothing else.
+  claim cooler.controller.fan_setting
+    == if command is :set_fans(asked) { asked } else { old cooler.controller.fan_setting }
+  claim if command is :set_fans(asked) {
+    result == "OK"
+      and identical(cooler.controller, with_setting(old cooler.controller, asked))
+      and identical(cooler.plant, old cooler.plant)
   }
 
   // **Honesty.** No command tells the diagnosis anything, and planting a fault moves no needle.
@@ -58,9 +68,9 @@ pub fn run(edit cooler: Cooler, command: Command) -> Text {
     cooler.plant.sensors() == (old cooler).plant.sensors()
   }
 
-  // **The logbook.** No command changes an event, and these four don't add one.
+  // **The logbook.** No command changes an event, and these five don't add one.
   claim has_only_grown(old cooler.events.all, cooler.events.all)
-  claim if command is :plant(_) | :repair(_) | :stock(_, _) | :defrost {
+  claim if command is :plant(_) | :repair(_) | :stock(_, _) | :defrost | :set_fans(_) {
     identical(cooler.events, old cooler.events)
   }
 
@@ -83,6 +93,10 @@ pub fn run(edit cooler: Cooler, command: Command) -> Text {
     }
     :defrost => {
       cooler.request_defrost() catch _ { return "ERR defrosting" }
+      "OK"
+    }
+    :set_fans(setting) => {
+      cooler.set_fans(setting)
       "OK"
     }
     :plant(fault) => {

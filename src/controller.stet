@@ -77,9 +77,13 @@ pub fn Controller.request_defrost(edit self) fails AlreadyDefrosting {
 
 pub fn Controller.set_fans(edit self, setting: FanSetting) {
   // The fans follow in the next step. Until then nothing is switched, and no timer is reset.
-  claim identical(self, Controller { ..old self, fan_setting: setting })
+  claim identical(self, with_setting(old self, setting))
 
   @fan_setting = setting
+}
+
+pub spec fn with_setting(controller: Controller, fan_setting: FanSetting) -> Controller {
+  Controller { ..controller, fan_setting }
 }
 
 // Returns the defrost that has just ended, if there is one.

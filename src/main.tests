@@ -313,7 +313,7 @@ test "HELP lists the commands, and each one is understood" {
   with_server(() => {
     reply = send("a", "HELP")
     lines = reply.lines()
-    expect lines[0] == "OK 17" and lines.size == 18
+    expect lines[0] == "OK 18" and lines.size == 19
     for usage in lines[1..] {
       answer = send("a", usage.cut(' ').0)
       expect answer.starts_with("OK") or answer == "ERR usage {usage}"
@@ -614,5 +614,128 @@ test "the logbook tells the story of eight days, and then its oldest entries age
     check_low_refrigerant()
     check_aging_trend()
     check_aging_events()
+  })
+}
+
+// ## The fans' setting
+
+// The statuses after each of that many minutes.
+fn poll(minutes: Size) -> List<Text> { List.filled_by(minutes, _ => send("a", "WAIT 1")) }
+
+// The different ways in which those statuses were switched.
+fn stages_in(statuses: [Text]) -> Set<Text> { Set.of(statuses.map(status => switches(status))) }
+
+fn first_cause() -> Text? {
+  line = try listed_by("DIAGNOSE").get(1)
+  field(line, "cause")
+}
+
+fn check_new_setting() {
+  expect send("a", "FANS") == "OK setting=auto"
+  for request in ["FANS OFF", "FANS ON 5"] {
+    expect send("a", request) == "ERR usage FANS [ON|AUTO]"
+  }
+
+  expect listed_by("HELP").has("FANS [ON|AUTO]")
+}
+
+fn check_fans_in_cold_box() {
+  idle = send("a", "WAIT 15")
+  expect has_pairs(idle, ["mode=idle", "compressor=off fans=off", "defrost_in=3:46:26"])
+  expect field(send("a", "GAUGES"), "evaporator_amps") == "0.0"
+
+  expect send("a", "fans on") == "OK"
+  for client in ["a", "b"] { expect send(client, "FANS") == "OK setting=on" }
+  expect send("a", "STATUS") == idle
+  expect has_pairs(send("a", "WAIT 1"), [
+    "time=0:16:00 mode=idle",
+    "compressor=off fans=on heater=off valve=0.0",
+    "defrost_in=3:46:26",
+  ])
+  expect has_pairs(send("a", "GAUGES"), [
+    "compressor_amps=0.0 condenser_fan_amps=0.0 evaporator_amps=0.9",
+  ])
+  expect has_pairs(send("a", "TREND 1 1"), ["run=0:00:00", "starts=0"])
+}
+
+fn check_cycling_on() {
+  expect send("a", "FANS ON") == "OK"
+  statuses = List.filled_by(104, _ => {
+    status = send("a", "WAIT 1")
+    expect first_cause() is none
+    status
+  })
+
+  expect stages_in(statuses) == Set.of(["cooling on on off", "idle off on off"])
+  expect send("a", "EVENTS") == "OK 0"
+}
+
+fn check_cycling_on_auto() {
+  expect send("a", "FANS AUTO") == "OK"
+  expect send("a", "FANS") == "OK setting=auto"
+  expect stages_in(poll(60)) == Set.of(["cooling on on off", "idle off off off"])
+}
+
+fn check_dead_fans() {
+  send_all(["FANS ON", "PLANT dead_condenser_fan"])
+  statuses = poll(30)
+  expect statuses.all(status => field(status, "fans") == "on")
+  expect stages_in(statuses).has("high_pressure off on off")
+  expect first_cause() == "dead_condenser_fan"
+
+  send_all(["REPAIR dead_condenser_fan", "PLANT dead_evaporator_fan"])
+  expect field(send("a", "WAIT 30"), "fans") == "on"
+  expect field(send("a", "GAUGES"), "evaporator_amps") == "0.0"
+  expect first_cause() == "dead_evaporator_fan"
+}
+
+test "the fans keep running on ON and stop on AUTO, and dead fans are still found" {
+  with_server(() => {
+    check_new_setting()
+    check_fans_in_cold_box()
+    check_cycling_on()
+    check_cycling_on_auto()
+    check_dead_fans()
+  })
+}
+
+test "it takes AUTO to find a torn gasket" {
+  with_server(() => {
+    send_all(["FANS ON", "PLANT torn_gasket", "WAIT 120"])
+    expect first_cause() is none
+
+    send_all(["FANS AUTO", "WAIT 120"])
+    expect first_cause() == "torn_gasket"
+  })
+}
+
+test "on ON the fans stay off from a defrost until the next run has chilled the coil" {
+  with_server(() => {
+    send_all(["FANS ON", "WAIT 14", "DEFROST"])
+    var stages = poll(40).map(status => switches(status))
+    stages.dedup()
+    expect stages == [
+      "defrosting off off on",
+      "dripping off off off",
+      "idle off off off",
+      "fan_delay on off off",
+      "cooling on on off",
+      "idle off on off",
+      "cooling on on off",
+    ]
+  })
+}
+
+test "when clients set the fans at once, the fans follow the setting that they all then see" {
+  with_server(() => {
+    send_all(["WAIT 15"])
+    requests = ["FANS ON", "FANS AUTO", "FANS ON"]
+    replies = simulate(only: [], () => tasks.map_index(3, i => send("client-{i}", requests[i])))
+    expect replies == ["OK", "OK", "OK"]
+
+    fans = field(send("a", "WAIT 1"), "fans")
+    for i in 0..3 {
+      expect send("client-{i}", "FANS") == "OK setting={if fans == "on" { "on" } else { "auto" }}"
+    }
   })
 }

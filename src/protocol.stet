@@ -1,5 +1,6 @@
 // Parses a line into a request. Upper and lower case are the same.
 import ./alarms { Alarm }
+import ./controller { FanSetting }
 import ./faults { Fault }
 import ./room { Pounds, StockTemperature }
 import ./trend { PeriodMinutes, RowCount }
@@ -17,6 +18,7 @@ pub type Query =
   | warm
   | alarms
   | diagnose
+  | fans
   | trend(PeriodMinutes, RowCount)
   | latest_events
   | events_after(EventNumber)
@@ -27,6 +29,7 @@ pub type Command =
   | door(is_open: Bool)
   | stock(Pounds, StockTemperature)
   | defrost
+  | set_fans(FanSetting)
   | plant(Fault)
   | repair(Fault)
   | acknowledge(Alarm)
@@ -47,6 +50,7 @@ pub table Verb | usage: Str {
   door         | "DOOR OPEN|CLOSE"
   stock        | "STOCK pounds (1 to 2000) degrees (33 to 165)"
   defrost      | "DEFROST"
+  fans         | "FANS [ON|AUTO]"
   plant        | "PLANT fault (see FAULTS)"
   repair       | "REPAIR fault (see FAULTS)"
   help         | "HELP"
@@ -84,6 +88,8 @@ fn parse_arguments(verb: Verb, arguments: [Str]) -> Request? {
       :stock(try Pounds.of(try pounds.to_int()), try StockTemperature.of(try degrees.to_int()))
     )
     (:defrost, []) => :command(:defrost)
+    (:fans, []) => :query(:fans)
+    (:fans, [name]) => :command(:set_fans(try FanSetting.from_name(name)))
     (:plant, [name]) => :command(:plant(try Fault.from_name(name)))
     (:repair, [name]) => :command(:repair(try Fault.from_name(name)))
     else => none

@@ -36,6 +36,13 @@ test "EVENTS takes nothing, or a whole number of any size" {
   expect parse("EVENTS {arguments}") fails :usage(:events)
 }
 
+test "FANS takes nothing, ON or AUTO" {
+  expect parse("FANS") == :query(:fans)
+  expect parse("FANS ON") == :command(:set_fans(:on))
+  expect parse("fans auto") == :command(:set_fans(:auto))
+  expect parse("FANS {each("OFF", "ON 5", "AUTO ON", "1")}") fails :usage(:fans)
+}
+
 test "no line makes the parser panic" (line: List<u8>) {
   _ = parse(line) catch _ { return }
 }

@@ -33,6 +33,7 @@ pub fn run(cooler: Cooler, query: Query) -> Text {
     :status => fields(status(cooler))
     :gauges => fields(gauges(cooler.plant.sensors()))
     :diagnose => listing(diagnosis_lines(cooler.evidence, cooler.diagnose()))
+    :fans => fields(["setting={cooler.controller.fan_setting.name}"])
     :defrosts => listing(cooler.defrosts.map(defrost_line))
     :faults => listing(Fault.all.map(fault => fault_line(cooler.plant.faults, fault)))
     :warm => listing(warm_lines(cooler.warmth))
