@@ -1,5 +1,6 @@
 // Watches a cooler from outside, through any commands, as a recorder clamped to its wires would.
 // The watcher is written from the rules' words, and reads none of the controller's own counters.
+import ./controller { FanSetting }
 import ./faults { Fault, Faults }
 import ./signals { Outputs, Sensors }
 import ./units { Reading }
@@ -11,6 +12,7 @@ type Watcher {
   heater_started_at: Int = 0,
   is_coil_wet: Bool = false,
   warm_seconds: Int = 0,
+  was_sent_fans_on: Bool = false,  // and no FANS AUTO since
 }
 
 fn Watcher.see(edit self, sensors: Sensors, outputs: Outputs) {
@@ -27,6 +29,10 @@ fn Watcher.see(edit self, sensors: Sensors, outputs: Outputs) {
   if outputs.fans and @is_coil_wet {
     expect sensors.coil <= 30.0 and not outputs.heater
     @is_coil_wet = false
+  }
+
+  if not @is_coil_wet {
+    expect outputs.fans == (outputs.compressor or @was_sent_fans_on)
   }
 
   if sensors.food > 41.0 { @warm_seconds += 1 }
@@ -75,6 +81,7 @@ fn watch(commands: [Command]) {
       }
     } else {
       _ = run(edit cooler, command)
+      if command is :set_fans(setting) { watcher.was_sent_fans_on = setting is :on }
     }
 
     expect cooler.warmth.total_seconds == watcher.warm_seconds
@@ -97,7 +104,7 @@ test "the rules hold, whatever the mechanic does" (steps: [(Command, ShortWait);
 
 test "the rules hold under the greatest load, with any mix of faults" {
   mix = each(0..256)
-  var commands: List<Command> = [:door(true), :stock(2_000, 165)]
+  var commands: List<Command> = [:set_fans(each(FanSetting.all)), :door(true), :stock(2_000, 165)]
   for fault in Fault.all {
     if ((mix >> Int(fault)) & 1) == 1 { commands.push(:plant(fault)) }
   }
@@ -107,7 +114,8 @@ test "the rules hold under the greatest load, with any mix of faults" {
 
 test "the rules hold when any two faults come in the middle of a run" {
   (first, second) = (each(Fault.all), each(Fault.all))
-  watch([:wait(8), :plant(first), :wait(2), :plant(second), :wait(15)])
+  setting = each(FanSetting.all)
+  watch([:set_fans(setting), :wait(8), :plant(first), :wait(2), :plant(second), :wait(15)])
 }
 
 test "the rules hold through two weeks of ice and one more fault" {

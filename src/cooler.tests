@@ -275,6 +275,7 @@ fn Cooler.causes(self) -> List<Text> { @diagnose().map(finding => "{finding.caus
 
 test "a healthy cooler is never given a cause" {
   var cooler = Cooler.new()
+  cooler.set_fans(each(FanSetting.all))
   for _ in 0..2 * day / minute {
     cooler.run(minute)
     expect cooler.causes().is_empty()
@@ -309,6 +310,7 @@ test "with any mix of faults, a sound part is never ranked first, or blamed for 
   mix = each(0..256)
   planted = Fault.all.filter(fault => ((mix >> Int(fault)) & 1) == 1)
   var cooler = with_faults(planted)
+  cooler.set_fans(each(FanSetting.all))
   for _ in 0..60 {
     cooler.run(minute)
     for rank, finding in cooler.diagnose() {
@@ -455,4 +457,38 @@ test "until the fans have run without the compressor, a timeout counts against a
   cooler.request_defrost()
   cooler.run(minute)
   expect cooler.diagnose().first() is some(Finding { cause: :dead_heater, score: 35, .. })
+}
+
+test "on ON, each fault but the gasket is ranked first, and is gone after its repair" {
+  fault = each(Fault.all.filter(fault => fault is not :torn_gasket))
+  var cooler = Cooler.new()
+  cooler.set_fans(:on)
+  cooler.run(each(65, 80) * minute)
+  cooler.plant_fault(fault)
+  if fault is :dead_heater { cooler.request_defrost() }
+  cooler.run(hour)
+  for _ in 0..6 * 60 {
+    cooler.run(minute)
+    expect cooler.causes().first() == fault.name
+  }
+
+  cooler.repair_fault(fault)
+  cooler.run(12 * hour)
+  expect cooler.causes().is_empty()
+}
+
+test "however the setting changes as a fault comes and goes, no other cause is ever ranked first" (
+  turns: [(Pause, FanSetting, Bool); 5],
+) {
+  fault = each(Fault.all)
+  var cooler = Cooler.new(), was_ever_broken = false
+  for (pause, setting, is_broken) in turns {
+    cooler.set_fans(setting)
+    if is_broken { cooler.plant_fault(fault) } else { cooler.repair_fault(fault) }
+    if is_broken { was_ever_broken = true }
+    for _ in 0..pause {
+      cooler.run(1)
+      if cooler.causes().first() is some(first) { expect was_ever_broken and first == fault.name }
+    }
+  }
 }
