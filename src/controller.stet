@@ -215,3 +215,32 @@ spec fn has_learned(was: Defroster, next: Int, has_timed_out: Bool) -> Bool {
   if was.heater_seconds == 900 or is_mechanics { return next == was.interval }
   next > was.interval or next == 57_600
 }
+
+// ## The setting is for the fans alone
+
+// Whether two controllers agree on all but their settings, and whether their fans are on.
+pub spec fn agree_but_for_fans(one: Controller, other: Controller) -> Bool {
+  Outputs { ..one.outputs, fans: other.outputs.fans } == other.outputs
+    and one.wants_cooling == other.wants_cooling
+    and one.is_head_high == other.is_head_high
+    and one.is_suction_low == other.is_suction_low
+    and one.rest_seconds == other.rest_seconds
+    and one.are_fans_held == other.are_fans_held
+    and one.defroster == other.defroster
+    and identical(one.valve, other.valve)
+}
+
+// With the same readings and any settings, they go on running the compressor, the valve and the
+// defrosts alike. Nothing calls this function.
+pub fn same_readings_switch_all_but_fans_alike(
+  edit one: Controller,
+  edit other: Controller,
+  sensors: Sensors,
+) -> ProofOnly<Bool> {
+  proved require agree_but_for_fans(one, other)
+  claim result
+
+  _ = one.step(sensors)
+  _ = other.step(sensors)
+  proof_only(agree_but_for_fans(one, other))
+}

@@ -68,6 +68,9 @@ pub type Cooler {
   claim @trend.seconds == @seconds
   claim @trend.all.count(second => second.is_warm) == @warmth.total_seconds
 
+  // The fans' setting lasts until it's changed.
+  claim every method except [set_fans] { @controller.fan_setting == old @controller.fan_setting }
+
   // No defrost is put down to a mechanic who didn't ask for it.
   claim every method except [request_defrost] {
     if @controller.defroster.trigger is :mechanic { old @controller.defroster.trigger is :mechanic }

@@ -82,6 +82,11 @@ pub fn same_readings_leave_same_logbooks(edit one: Cooler, edit other: Cooler) -
   prove one.defrosts == other.defrosts
   prove one.warmth == other.warmth
   prove one.closing_load == other.closing_load
+  prove identical(one.evidence, other.evidence)
+  prove identical(one.defrosts, other.defrosts)
+  prove one.trend.all.last()?.gauges == other.trend.all.last()?.gauges
+  prove one.trend.all.last()?.cause == other.trend.all.last()?.cause
+  prove one.trend.all.last() == other.trend.all.last()
   prove identical(one.trend, other.trend)
   prove one.alarms == other.alarms
   prove identical(one.events, other.events)
