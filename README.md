@@ -50,12 +50,18 @@ pounds. Times are `h:mm:ss` on the cooler's clock.
 | `DOOR OPEN`, `DOOR CLOSE` | Moves the door |
 | `STOCK pounds degrees` | Adds 1 to 2000 pounds of food, at 33 to 165 °F, in whole numbers |
 | `DEFROST` | Starts a defrost in the cooler's next second |
+| `FANS ON`, `FANS AUTO` | Keeps the evaporator's fans on between the compressor's runs, or stops them with it, from the cooler's next second. A new cooler is on `AUTO` |
+| `FANS` | Shows that setting, as `setting=on` or `setting=auto` |
 | `PLANT fault`, `REPAIR fault` | Breaks or mends one of `low_refrigerant`, `restricted_drier`, `weak_compressor`, `dirty_condenser`, `dead_condenser_fan`, `dead_evaporator_fan`, `dead_heater` and `torn_gasket` |
 | `FAULTS` | Shows what's planted |
 | `HELP` | Lists the requests |
 
 The modes are `idle`, `resting`, `cooling`, `defrosting`, `dripping`, `fan_delay`, `high_pressure` and
 `low_pressure`. Besides the faults, the diagnosis can name `iced_coil`, `door_open` and `warm_stock`.
+
+On `FANS ON`, a box that's cold enough shows `mode=idle compressor=off fans=on`. The fans still stop for a
+defrost, and wait after it until the compressor has chilled the coil. The gasket is judged only from an
+off cycle with the fans stopped, so it takes `AUTO` to find a torn gasket, or to clear a mended one.
 
 The errors are `usage`, `no_space` (for stock), `defrosting` and `not_raised` (for an alarm). After
 `unknown`, `too_long` (over 256 bytes) or `busy` (too many clients), the connection is closed.
@@ -93,7 +99,10 @@ controller is proved to decide once a second from the true readings, and the equ
 it decided.
 - The defrost heater never runs with the compressor or the fans.
 - Once the heater has run, the fans stay off until the compressor is running and the coil reads 30 °F
-  or less, and then they start. At other times they run just when the compressor does.
+  or less, and then they start, on either `FANS` setting. At other times they always run on `ON`, and
+  run just when the compressor does on `AUTO`.
+- That setting is for the fans alone: from the same readings, the compressor, the valve and the heater
+  are switched alike on either. It lasts until `FANS` changes it.
 - The heater stays on until the coil reads 50 °F or 30 minutes have passed, and no longer. The coil then
   drips for two minutes with everything off, and the defrost is over.
 - A compressor that has stopped rests for five minutes before it starts again. It doesn't run at
@@ -130,9 +139,10 @@ the list of spells are only tested.
 
 **The diagnosis.**
 - It never comes from knowing what was planted. Two coolers whose instruments have read the same, and
-  that were asked for the same defrosts, give the same reply to `DIAGNOSE`, whatever faults or frost they
-  have. Planting or repairing a fault changes no reading until time passes. src/honesty.stet proves this
-  for each second and for the reply, and a `WAIT` or a tick of the clock is proved to be only such seconds.
+  that were asked for the same defrosts and fan settings, give the same reply to `DIAGNOSE`, whatever
+  faults or frost they have. Planting or repairing a fault changes no reading until time passes.
+  src/honesty.stet proves this for each second and for the reply, and a `WAIT` or a tick of the clock is
+  proved to be only such seconds.
 - The compiler also refuses any call of `Faults.has`, which says whether a fault is planted, outside the
   physics and `FAULTS`.
 - `DIAGNOSE` lists its causes with higher scores first, and a tie always goes the same way.
@@ -146,7 +156,7 @@ Which causes are found, and their scores, are only tested.
 - The trend's warm seconds are the very ones that `WARM` counts.
 - A finished period reads the same until it ages out, and no command but `WAIT` changes the trend at all.
 - Events are numbered from 1 with none skipped or reused, and nothing changes one. Just the latest 5,000
-  are kept, and `EVENTS` lists the ones that it should. `PLANT`, `REPAIR` and `STOCK` add none.
+  are kept, and `EVENTS` lists the ones that it should. `PLANT`, `REPAIR`, `STOCK` and `FANS` add none.
 - It gives away no planted fault. Two coolers whose instruments have read the same, and that were given
   the same commands, give the same replies to `TREND` and `EVENTS`, whatever faults they have.
   src/honesty.stet proves this for each second, each command and the replies.
@@ -172,5 +182,7 @@ its unfinished change to the cooler would be dropped. No test has seen that happ
 - That the diagnosis is right. Each fault alone is ranked first, and in the first hour of each of the
   256 mixes of faults, a sound part never is. Nor is one while a single fault comes and goes. Its
   thresholds suit this simulated unit only.
+- That the `FANS` setting gets no sound part ranked first: on `ON` with those mixes, as the setting
+  changes while a fault comes and goes, and on going back to `AUTO` within an off cycle or after days.
 - The alarms, the real-time clock's pace, clients that act at once, shutting down, and the rest of each
   reply.

@@ -82,6 +82,8 @@ pub fn same_readings_leave_same_logbooks(edit one: Cooler, edit other: Cooler) -
   prove one.defrosts == other.defrosts
   prove one.warmth == other.warmth
   prove one.closing_load == other.closing_load
+
+  // The second's gauges and cause come from those memories, so the trends gain the same second.
   prove identical(one.evidence, other.evidence)
   prove identical(one.defrosts, other.defrosts)
   prove one.trend.all.last()?.gauges == other.trend.all.last()?.gauges
