@@ -92,62 +92,63 @@ Events are numbered from 1, and the latest 5,000 are kept. `EVENTS` lists them o
 
 ## What's proved
 
-These hold after any commands, with any faults, and whatever the sensors read.
+These hold after any commands, with any faults, and whatever the sensors read. They share two gaps, which
+are only tested:
+- The proofs are about what the cooler does and records. They leave out reading a request, passing it to
+  the cooler, and writing and sending the reply, such as putting each number under the right name.
+- They take the readings as given. They leave out the physics, and rounding a reading to a tenth.
 
-**The equipment.** These are about what the compressor, the fans and the heater are really given. The
-controller is proved to decide once a second from the true readings, and the equipment to get just what
-it decided.
+**The equipment.** The controller decides once a second from that second's readings, and the compressor,
+the fans and the heater are switched just as it decided.
 - The defrost heater never runs with the compressor or the fans.
 - Once the heater has run, the fans stay off until the compressor is running and the coil reads 30 °F
   or less, and then they start, on either `FANS` setting. At other times they always run on `ON`, and
   run just when the compressor does on `AUTO`.
-- That setting is for the fans alone: from the same readings, the compressor, the valve and the heater
-  are switched alike on either. It lasts until `FANS` changes it.
+- The setting lasts until `FANS` changes it. The compressor, the valve and the heater follow the same
+  rules on either setting. Their timing can still differ, since running fans change the readings.
 - The heater stays on until the coil reads 50 °F or 30 minutes have passed, and no longer. The coil then
   drips for two minutes with everything off, and the defrost is over.
-- A compressor that has stopped rests for five minutes before it starts again. It doesn't run at
-  425 psig of head or more, at 5 psig of suction or less, or with the box at 35 °F or below. After such a
-  pressure it stays off until the head is down to 300 psig, or the suction is up to 30.
+- A compressor that has stopped rests for five minutes before it starts again. It doesn't run with the
+  box at 35 °F or below. Once the head reaches 425 psig, it's off until that's down to 300. Once the
+  suction falls to 5 psig, it's off until that's up to 30.
 - It does run when the box is at 38 °F or above, if it has rested, no defrost is under way, the head is
-  at most 300 psig and the suction is at least 30. Once it runs, only a defrost, one of those damaging
-  pressures or a box at 35 °F stops it.
+  at most 300 psig and the suction is at least 30. Once it runs, only a defrost, one of those two
+  pressure trips or a box at 35 °F stops it.
 - No command but `WAIT` moves the clock, switches an output, or resets the rest, the heater's time limit
-  or the fan delay. A `WAIT` that's answered has passed just the time that was asked for.
-
-The proof stops at the simulated parts. What they do with their power is only tested.
+  or the fan delay. A `WAIT` that's answered has added just the time that was asked for.
 
 **Defrosts.**
 - A defrost starts exactly when `DEFROST` has been accepted, or the compressor has run for the whole
   interval since the last one.
 - Each is logged with the time that the heater was on. It's logged as a timeout exactly when the coil
   still read under 50 °F, and as the mechanic's exactly when `DEFROST` was accepted for it.
-- A defrost of over 15 minutes shortens the interval, and a shorter scheduled one lengthens it, within
-  2 to 16 hours of running time. One that times out sets it to 2 hours. A short one never shortens it,
-  a mechanic's never lengthens it, and nothing but a defrost's end changes it.
+- The interval stays within 2 to 16 hours of running time, and changes only when a defrost ends. A timeout
+  sets it to 2 hours. Otherwise, within those limits, a defrost of over 15 minutes shortens it, and one of
+  under 15 lengthens it if it was scheduled. A mechanic's never lengthens it, and a short one never
+  shortens it.
 
-The proof stops at the log's newest entry. Keeping the older ones and wording `DEFROSTS` are only tested.
+It isn't proved that the interval keeps the coil clear, and it doesn't always. That the log keeps its older
+entries is only tested.
 
 **The food's record.**
 - The warm total is exactly the number of seconds in which the food's probe read above 41 °F, and that
   probe reads the warmest food in the box.
-- Nothing that the server does reduces it, and no command but `WAIT` changes that record at all. An
-  `ACK` changes nothing in the box either.
+- The total never goes down while the server runs, though a restart begins again from 0. No command but
+  `WAIT` changes the record at all, and an `ACK` changes nothing in the box either.
 - The `warm_minutes` of `STATUS` and `WARM` is that total, rounded up.
 
-That a delivery stays in the box until it has cooled, the probe's rounding to a tenth of a degree, and
-the list of spells are only tested.
+That a delivery stays in the box until it has cooled, and the list of spells, are only tested.
 
 **The diagnosis.**
 - It never comes from knowing what was planted. Two coolers whose instruments have read the same, and
   that were asked for the same defrosts and fan settings, give the same reply to `DIAGNOSE`, whatever
   faults or frost they have. Planting or repairing a fault changes no reading until time passes.
-  src/honesty.stet proves this for each second and for the reply, and a `WAIT` or a tick of the clock is
-  proved to be only such seconds.
 - The compiler also refuses any call of `Faults.has`, which says whether a fault is planted, outside the
   physics and `FAULTS`.
 - `DIAGNOSE` lists its causes with higher scores first, and a tie always goes the same way.
 
-Which causes are found, and their scores, are only tested.
+It isn't proved that the diagnosis is right. Which causes are found, and their scores, are only tested, and
+REVIEWS.md has cases in which a sound part is ranked first.
 
 **The logbook.**
 - `TREND`'s periods run up to now with no gap or overlap, and go back as far as `rows` and the 168 hours
@@ -156,16 +157,14 @@ Which causes are found, and their scores, are only tested.
 - The trend's warm seconds are the very ones that `WARM` counts.
 - A finished period reads the same until it ages out, and no command but `WAIT` changes the trend at all.
 - Events are numbered from 1 with none skipped or reused, and nothing changes one. Just the latest 5,000
-  are kept, and `EVENTS` lists the ones that it should. `PLANT`, `REPAIR`, `STOCK` and `FANS` add none.
-- It gives away no planted fault. Two coolers whose instruments have read the same, and that were given
-  the same commands, give the same replies to `TREND` and `EVENTS`, whatever faults they have.
-  src/honesty.stet proves this for each second, each command and the replies.
+  are kept. `EVENTS` lists the latest 200, and `EVENTS n` the oldest 200 that are kept and numbered above
+  n. `PLANT`, `REPAIR`, `STOCK` and `FANS` add none.
+- The logbook shows no more of a planted fault than the instruments do. Two coolers whose instruments
+  have read the same, and that were given the same commands, give the same replies to `TREND` and
+  `EVENTS`, whatever faults they have.
 
-Which gauges and cause a second is given, and which events are logged and when, are only tested, against
-polling every second. That the logbook's memory stops growing, and its speed, were measured by hand.
-
-All of these stop short of the network: parsing a request, joining a reply's parts and sending it are only
-tested.
+A row's gauges and `cause`, and that each event is logged when it happens, are only tested, against polling
+every second. That the logbook's memory stops growing, and its speed, were measured by hand.
 
 ## What's checked as it runs
 
