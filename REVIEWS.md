@@ -71,3 +71,60 @@ The rest are gaps that NOTES.md or README.md names, and that could hurt.
 - 50 clients changing the cooler at once, 1,100 in `WAIT 1440`, one that never reads, one that hangs up
   in a `WAIT`, a shutdown while busy, a restart, the clock at speeds 1 and 3600, and a simulated year.
   No time was lost, and memory stayed near 6 MB after the year.
+
+## 2027-01-09, of commit 0edc5d7
+
+A second look at the same code, where the first review didn't look. One new bug, in the diagnosis. The
+first review's two bugs and its questions, above, are still open. Each input goes to a new server with
+`--speed 0`.
+
+### Bugs
+
+**3. A delivery of cold food clears a gasket that's still torn.**
+
+    PLANT torn_gasket, WAIT 120, DIAGNOSE, STOCK 2000 35, WAIT 60, DIAGNOSE
+
+- Right answer: `torn_gasket` first both times, as it is without the `STOCK` line. It's the only fault, and
+  nobody mended it. README.md says that each fault alone is ranked first, and all that NOTES.md asks for is
+  there: `AUTO`, a shut door, and whole off cycles with cold food.
+- What it did: the first `DIAGNOSE` has `cause=torn_gasket score=68`. The second is `OK 1` and
+  `gauges_read=2:59:59`, which is a sound cooler's reply. No cause is listed for nine and a half hours, and
+  `TREND` keeps `cause=none`. So a mechanic would take the gasket for mended.
+- The gasket is missing for 291 minutes after `STOCK 2000 36`, 742 after `STOCK 2000 33`, and 91 after
+  `STOCK 1000 34`. With `STOCK 2000 33` once a day, it's missing half of the time. Deliveries of 500 pounds
+  or less didn't do it.
+
+### For the owner to decide
+
+- **May bug 3 be mended on a cooler that has never been sent `FANS ON`?** The ticket forbids it, as it does
+  for bugs 1 and 2.
+
+These two are gaps that NOTES.md names, and that could hurt.
+
+- **In a busy box the gasket is never judged, even on `AUTO`, and `DIAGNOSE` doesn't say so.** After
+  `PLANT torn_gasket`, send `STOCK 10 50, WAIT 480` 21 times, or `DOOR OPEN, WAIT 1, DOOR CLOSE, WAIT 7`
+  1,260 times. Either week ends with a sound cooler's reply. Should it say when the gasket was last judged,
+  as it does for the gauges?
+- **A sound part that a pressure trip lists can score 100, the same as the real faults.** After
+  `PLANT low_refrigerant, PLANT restricted_drier, PLANT dead_condenser_fan, WAIT 5,
+  REPAIR dead_condenser_fan, WAIT 1`, `DIAGNOSE` has `cause=dirty_condenser score=100` in third place. It
+  lasts eight minutes. I never got such a part ranked first.
+
+### What I tried
+
+- Real faults that go missing: each fault alone, and none, for ten days under six patterns of deliveries
+  and door use, and some of those on `ON`. Only the gasket went missing.
+- A mechanic who mends the first-ranked part each day, with all 256 mixes of faults on either setting. Every
+  fault was found in the end, but for the gasket on `ON`, and the food came back to cold. One mix met bug 1:
+  `restricted_drier`, `dead_condenser_fan` and `torn_gasket` for three days, then a day after mending the
+  fan, and a day after mending the drier.
+- 12,000 runs with faults coming and going around pressure trips, and 5,000 general ones, looking in each
+  minute for a sound part ranked first, or `iced_coil` first on a clean coil. Neither happened.
+- The tickets' promises that old replies don't change: 600 random runs of the release build against builds
+  from before `FANS` and from before the logbook. All agreed. With a full logbook, `WAIT 1440` takes 32 ms,
+  where it took 27 ms before there was one.
+- In 2,000 runs, that `WARM`'s spells add up to its total and agree with the `food_warm` events, and that
+  `ALARMS` and `ringing` follow from `EVENTS`. The logbook at `--speed 3599` was the same as by `WAIT`.
+- A client that closes its sending side during a `WAIT`, a bad line behind long unread replies, a byte order
+  mark, odd spaces and numbers, bad options and a port in use. No reply was lost. After a million events and
+  20,000 dropped connections, memory was 4 MB and no socket had leaked.
