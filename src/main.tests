@@ -739,3 +739,56 @@ test "when clients set the fans at once, the fans follow the setting that they a
     }
   })
 }
+
+// ## What the diagnosis blames
+
+// Sends requests that are separated by commas, and returns TREND's cause for each minute of them.
+fn causes_through(requests: Str) -> List<Text> {
+  var causes = List<Text>()
+  for request in requests.split_text(", ") {
+    if request.strip_prefix("WAIT ")?.to_int() is some(minutes) {
+      for done in 0..minutes by 500 {
+        rows = min(minutes - done, 500)
+        send_all(["WAIT {rows}"])
+        causes += listed_by("TREND 1 {rows}").map(row => field(row, "cause"))
+      }
+    } else {
+      send_all([request])
+    }
+  }
+
+  causes
+}
+
+fn listed_causes() -> List<Text> { listed_by("DIAGNOSE")[1..].map(line => field(line, "cause")) }
+
+// In each run, the coil gathers more frost than a sound heater can melt in 30 minutes.
+test "a sound heater isn't blamed for a defrost that times out, which is still reported" {
+  (start, hours, each_hour): (Str, Int, Str) = each(
+    ("WAIT 1440, PLANT torn_gasket, STOCK 1168 136, WAIT 1440, WAIT 400", 0, ""),
+    (
+      "PLANT weak_compressor, WAIT 1440, WAIT 1440, REPAIR weak_compressor",
+      40,
+      "DOOR OPEN, WAIT 1, DOOR CLOSE, WAIT 59",
+    ),
+    ("DOOR OPEN, WAIT 1440, WAIT 1440", 38, "DOOR OPEN, WAIT 2, DOOR CLOSE, WAIT 58"),
+  )
+  with_server(() => {
+    var causes = causes_through(start)
+    for _ in 0..hours { causes += causes_through(each_hour) }
+    expect not causes.has("dead_heater") and not listed_causes().has("dead_heater")
+
+    expect listed_by("DEFROSTS").last() is some(line) and field(line, "ended_by") == "time_limit"
+    expect listed_by("ALARMS").any(line => has_pairs(line, ["alarm=defrost_timeout", "active=yes"]))
+  })
+}
+
+test "a mended heater is cleared by its next defrost, though the ice outlasts that" {
+  with_server(() => {
+    send_all(["PLANT dead_heater", "WAIT 1440", "WAIT 1440", "WAIT 1440"])
+    expect listed_by("DIAGNOSE")[1].starts_with("cause=dead_heater score=100 ")
+
+    send_all(["REPAIR dead_heater", "WAIT 180"])
+    expect listed_causes() == ["iced_coil"]
+  })
+}
