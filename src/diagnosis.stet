@@ -41,6 +41,10 @@ pub spec fn is_ranked(findings: [Finding]) -> Bool {
 pub fn diagnose(now: Int, load: Load, evidence: Evidence, defrost: Defrost?) -> List<Finding> {
   claim is_ranked(result)
 
+  // **The heater** is listed just when its latest reading shows no current, however defrosts end.
+  claim result.any(each => each.cause is :dead_heater)
+    == (evidence.heating is some(latest) and latest.sensors.evaporator_amps <= 0.0)
+
   var findings = judge_load(now, load)
   if evidence.run is some(run) {
     findings += judge_feed(run) + judge_high_side(run)

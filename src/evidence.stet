@@ -34,6 +34,9 @@ pub fn Evidence.new() -> Evidence { Evidence {} }
 
 // `sample.outputs` are those of the second that led to its readings.
 pub fn Evidence.observe(edit self, sample: Sample, has_tripped: Bool) {
+  // **The heater's reading** is from the latest second in which it was switched on.
+  claim @heating == if sample.outputs.heater { some(sample) } else { old @heating }
+
   // **The gasket** is never judged from an off cycle in which the fans have run.
   claim @is_off_cycle_fanned
     == (not sample.outputs.compressor and (sample.outputs.fans or old @is_off_cycle_fanned))
