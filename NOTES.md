@@ -20,6 +20,7 @@
     did, and what the mechanic did to the door and the alarms.
 11. The `FANS` setting is for the fans alone. The compressor starts and stops by the same rules on either.
 12. Choosing or changing that setting never makes the diagnosis rank first a part that was never broken.
+13. A heater whose latest defrost reading shows it drawing current is never listed.
 
 ## Other rules
 - Nothing is saved. A restart gives a new cooler with new food, no warm minutes and an empty logbook.
@@ -53,9 +54,9 @@
 - An off cycle in which the fans were switched on for even a second says nothing about the gasket. So
   after `FANS AUTO`, the first that counts is the one after the compressor's next stop.
 - `ON` melts the frost between runs, so the defrost interval grows, up to 16 hours. Back on `AUTO`, the
-  coil can then really ice up and a defrost can time out, until the interval has been learned again. So
-  once the fans have ever run without the compressor, a timeout counts only against a heater that draws
-  no current.
+  coil can then really ice up and a defrost can time out, until the interval has been learned again.
+- A heater that draws no current scores 65, or 100 if the latest defrost timed out. With a working heater,
+  a timeout shows only in `DEFROSTS`, `EVENTS` and `defrost_timeout`.
 - Causes that score under 20 aren't listed, and one fault can hide another until it's repaired.
 - `warm_stock` is any food that's well above the air, such as stored food that's recovering from a fault.
 - Other clients' commands can fall between the hours of a long `WAIT`. One that can't finish in a

@@ -446,7 +446,7 @@ test "after a spell on ON, a dead heater and its timeout get their full score" {
   expect cooler.diagnose().first() is some(Finding { cause: :dead_heater, score: 100, .. })
 }
 
-test "until the fans have run without the compressor, a timeout counts against a working heater" {
+test "a timeout doesn't count against a working heater, even if the fans have never run alone" {
   var cooler = with_faults([:dead_heater])
   cooler.set_fans(:on)
   cooler.run(minute)
@@ -456,7 +456,7 @@ test "until the fans have run without the compressor, a timeout counts against a
   cooler.repair_fault(:dead_heater)
   cooler.request_defrost()
   cooler.run(minute)
-  expect cooler.diagnose().first() is some(Finding { cause: :dead_heater, score: 35, .. })
+  expect cooler.alarms.is_active(:defrost_timeout) and cooler.causes().is_empty()
 }
 
 test "on ON, each fault but the gasket is ranked first, and is gone after its repair" {

@@ -2,7 +2,7 @@
 // can't know what was planted.
 //
 // Each cause has a symptom, which others may share, and a check that tells it from those others.
-// The symptom alone gets a cause onto the list, and the check puts it on top.
+// But for the heater, the symptom alone gets a cause onto the list, and the check puts it on top.
 import ./evidence { Evidence, Sample, WarmUp }
 import ./schedule { Defrost }
 import ./signals { Load, Sensors }
@@ -51,10 +51,7 @@ pub fn diagnose(now: Int, load: Load, evidence: Evidence, defrost: Defrost?) -> 
     if run.outputs.fans { findings += judge_airflow(run) }
   }
 
-  if evidence.heating is some(heating) {
-    findings.push(judge_heater(heating, defrost, evidence.have_fans_run_alone))
-  }
-
+  if evidence.heating is some(heating) { findings.push(judge_heater(heating, defrost)) }
   if evidence.warm_up is some(warm_up) { findings.push(judge_gasket(warm_up)) }
   ranked(findings)
 }
@@ -189,15 +186,17 @@ fn judge_airflow(run: Sample) -> List<Finding> {
   ]
 }
 
-// Fans that run alone melt the frost, so the schedule learns an interval that can be too long for a
-// sound heater. Each later interval is learned from that one, so from then on a timeout only counts
-// against a heater that draws nothing.
-fn judge_heater(heating: Sample, defrost: Defrost?, have_fans_run_alone: Bool) -> Finding {
+// A sound heater runs out of time too if there's enough frost, so a timeout only counts against one
+// that draws no current.
+fn judge_heater(heating: Sample, defrost: Defrost?) -> Finding {
+  claim result.cause is :dead_heater
+  claim (result.score >= 20) == (heating.sensors.evaporator_amps <= 0.0)
+
   amps = heating.sensors.evaporator_amps
   has_timed_out = defrost?.ending == :time_limit
   reason = "heater at {amps} A{if has_timed_out { ", last defrost ran out of time" } else { "" }}"
-  heater_dead = draws_nothing(F64(amps))
-  symptom = if not has_timed_out { 0.0 } else if have_fans_run_alone { heater_dead } else { 1.0 }
+  heater_dead = if amps > 0.0 { 0.0 } else { 1.0 }
+  symptom = if has_timed_out { heater_dead } else { 0.0 }
   finding(:dead_heater, symptom, heater_dead, heating.at, reason)
 }
 

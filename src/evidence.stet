@@ -23,7 +23,6 @@ pub type Evidence {
   pub readonly run: Sample? = none,  // from a run that had settled, or that a pressure switch ended
   pub readonly heating: Sample? = none,  // from a defrost
   pub readonly warm_up: WarmUp? = none,
-  pub readonly have_fans_run_alone: Bool = false,  // without the compressor, at any time
   steady_seconds: Int = 0,
   previous: Sensors? = none,
   warming_since: Int? = none,
@@ -53,7 +52,6 @@ pub fn Evidence.observe(edit self, sample: Sample, has_tripped: Bool) {
 
   // The fans use up the cold that's left in the coil, so the box warms faster even after they stop.
   @is_off_cycle_fanned = not outputs.compressor and (outputs.fans or @is_off_cycle_fanned)
-  if @is_off_cycle_fanned { @have_fans_run_alone = true }
   @time_warm_up(sample)
 }
 
