@@ -792,3 +792,42 @@ test "a mended heater is cleared by its next defrost, though the ice outlasts th
     expect listed_causes() == ["iced_coil"]
   })
 }
+
+// ## The food's alarm rings again
+
+fn repeats() -> List<Text> {
+  listed_by("EVENTS").filter(line => line.contains("alarm_repeated"))
+}
+
+test "food that's still warm four hours after the ACK that silenced it rings again, each time" {
+  with_server(() => {
+    send_all(["STOCK 2000 70", "WAIT 30", "ACK ALL", "PLANT dead_evaporator_fan"])
+    send_all(["WAIT 100", "ACK food_warm"])
+    expect has_pairs(send("a", "WAIT 139"), ["time=4:29:00", "ringing=0"])
+    expect field(send("a", "WAIT 1"), "ringing") == "1"
+    expect listed_by("ALARMS") == ["alarm=food_warm raised=0:30:00 active=yes acknowledged=no"]
+    expect listed_by("EVENTS").last()
+      == "number=5 time=4:30:00 event=alarm_repeated alarm=food_warm"
+
+    expect field(send("a", "WAIT 600"), "ringing") == "1"
+    send_all(["ACK ALL"])
+    expect field(send("a", "WAIT 239"), "ringing") == "0"
+    expect has_pairs(send("a", "WAIT 1"), ["warm_minutes=1110 ringing=1"])
+    expect repeats().map(line => field(line, "time")) == ["4:30:00", "18:30:00"]
+  })
+}
+
+test "food that cools within the four hours doesn't ring again" {
+  with_server(() => {
+    send_all(["STOCK 200 50", "WAIT 30", "ACK ALL"])
+    expect field(send("a", "WAIT 300"), "ringing") == "0"
+    expect send("a", "ALARMS") == "OK 0" and repeats().is_empty()
+  })
+}
+
+test "the door's alarm doesn't ring again" {
+  with_server(() => {
+    send_all(["DOOR OPEN", "WAIT 10", "ACK door_open", "WAIT 300"])
+    expect listed_by("ALARMS").has("alarm=door_open raised=0:10:00 active=yes acknowledged=yes")
+  })
+}
