@@ -1,5 +1,6 @@
 // Watches a cooler from outside, through any commands, as a recorder clamped to its wires would.
 // The watcher is written from the rules' words, and reads none of the controller's own counters.
+import ./alarms { Alarm }
 import ./controller { FanSetting }
 import ./faults { Fault, Faults }
 import ./signals { Outputs, Sensors }
@@ -121,4 +122,37 @@ test "the rules hold when any two faults come in the middle of a run" {
 test "the rules hold through two weeks of ice and one more fault" {
   faults: List<Command> = [:plant(:dead_heater), :plant(each(Fault.all))]
   watch(faults + List.filled(14, Command.wait(1_440)))
+}
+
+// ## How long an alarm stays quiet
+
+fn is_quiet(cooler: Cooler, alarm: Alarm) -> Bool {
+  cooler.alarms.is_active(alarm) and not cooler.alarms.ringing().has(alarm)
+}
+
+type LongWait = Int where 1 <= it <= 300
+
+// The door is open and the food is hot, so both alarms begin, and would last for hours.
+test "whatever the mechanic does, warm food is quiet for just four hours, and the door until it's shut" (
+  steps: [(Command, Bool, LongWait); 4],
+) {
+  var cooler = Cooler.new(), quiet_seconds = 0
+  for command in [Command.door(true), :stock(1_000, 165), :wait(30), :acknowledge_all] {
+    _ = run(edit cooler, command)
+  }
+
+  for (command, is_acknowledging, minutes) in steps {
+    if command is not :wait(_) { _ = run(edit cooler, command) }
+    if is_acknowledging { _ = run(edit cooler, :acknowledge_all) }
+    for _ in 0..minutes * 60 {
+      quiet_seconds = if is_quiet(cooler, :food_warm) { quiet_seconds + 1 } else { 0 }
+      was_door_quiet = is_quiet(cooler, :door_open)
+      cooler.run(1)
+
+      should_be_quiet = 0 < quiet_seconds < 4 * 3_600 and cooler.alarms.is_active(:food_warm)
+      expect is_quiet(cooler, :food_warm) == should_be_quiet
+      if not should_be_quiet { quiet_seconds = 0 }
+      if was_door_quiet { expect not cooler.alarms.ringing().has(:door_open) }
+    }
+  }
 }
