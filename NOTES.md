@@ -21,6 +21,8 @@
 11. The `FANS` setting is for the fans alone. The compressor starts and stops by the same rules on either.
 12. Choosing or changing that setting never makes the diagnosis rank first a part that was never broken.
 13. A heater whose latest defrost reading shows it drawing current is never listed.
+14. An active `food_warm` is never quiet for more than four hours at a stretch, and neither silencing it
+    nor its ringing again changes the warm minutes.
 
 ## Other rules
 - Nothing is saved. A restart gives a new cooler with new food, no warm minutes and an empty logbook.
@@ -46,7 +48,8 @@
   every spell.
 - `food_warm` rings after 30 unbroken warm minutes, and `door_open` after 10 open ones.
   `defrost_timeout` is active until a defrost ends by temperature.
-- An acknowledged alarm is quiet until its trouble has ended and come back.
+- An acknowledged alarm is quiet until its trouble has ended and come back, but for `food_warm`'s repeat.
+  If that trouble ends in the very second in which it would repeat, it doesn't.
 - A fault is all or nothing. Planting one twice, or repairing one that isn't there, does nothing.
 - The diagnosis lags a fault and its repair. It needs four steady minutes of running or a pressure trip
   for the gauges, a defrost for the heater, and a whole off cycle with cold food for the gasket. A jump

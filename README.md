@@ -63,6 +63,9 @@ On `FANS ON`, a box that's cold enough shows `mode=idle compressor=off fans=on`.
 defrost, and wait after it until the compressor has chilled the coil. The gasket is judged only from an
 off cycle with the fans stopped, so it takes `AUTO` to find a torn gasket, or to clear a mended one.
 
+If `food_warm` is still active four hours after the `ACK` that silenced it, it rings again, and keeps its
+`raised`. An `ACK` that finds it already silent doesn't put that off. No other alarm repeats.
+
 The errors are `usage`, `no_space` (for stock), `defrosting` and `not_raised` (for an alarm). After
 `unknown`, `too_long` (over 256 bytes) or `busy` (too many clients), the connection is closed.
 
@@ -88,6 +91,7 @@ Events are numbered from 1, and the latest 5,000 are kept. `EVENTS` lists them o
 | `door_opened`, `door_closed` | A command really moves the door |
 | `defrost_started` with `started_by`, `defrost_ended` with `ended_by` | The heater goes on or off. The words and times agree with `DEFROSTS` |
 | `alarm_began`, `alarm_ended`, with `alarm` | An alarm becomes active or stops being so, even if it's still listed or is acknowledged. Those in the same second go in the order of the `ALARMS` row above |
+| `alarm_repeated` with `alarm` | `food_warm` rings again. It's timed and ordered as `alarm_began` would be |
 | `acknowledged` with `alarm` | An `ACK` silences an alarm. Several go in the order in which `ALARMS` listed them |
 
 ## What's proved

@@ -1,9 +1,11 @@
 // An alarm is listed from when its trouble begins until that has ended and somebody has
 // acknowledged it. So a trouble that came and went in the night is still there in the morning.
 
+const max_food_quiet_seconds = 4 * 3_600
+
 pub type Alarm = food_warm | door_open | high_pressure | low_pressure | defrost_timeout
 
-pub data Raised { alarm: Alarm, at: Int, is_active: Bool = true, is_acknowledged: Bool = false }
+pub data Raised { alarm: Alarm, at: Int, is_active: Bool = true, acknowledged_at: Int? = none }
 
 pub data NotRaised {}
 
@@ -17,7 +19,7 @@ pub fn Alarms.is_active(self, alarm: Alarm) -> Bool {
 
 // The alarms that haven't been acknowledged, in the order in which they're listed.
 pub fn Alarms.ringing(self) -> List<Alarm> {
-  @raised.filter(raised => not raised.is_acknowledged).map(raised => raised.alarm)
+  @raised.filter(raised => raised.acknowledged_at is none).map(raised => raised.alarm)
 }
 
 pub fn Alarms.update(edit self, alarm: Alarm, is_active: Bool, now: Int) {
@@ -29,17 +31,31 @@ pub fn Alarms.update(edit self, alarm: Alarm, is_active: Bool, now: Int) {
   }
 }
 
-pub fn Alarms.acknowledge(edit self, alarm: Alarm) fails NotRaised {
+// Food that stays warm may have a new trouble behind the one that was acknowledged, so its alarm
+// rings again. Returns whether `alarm` did.
+pub fn Alarms.repeat_if_due(edit self, alarm: Alarm, now: Int) -> Bool {
+  if alarm is not :food_warm { return false }
+  edit raised = @raised.first_where(each => each.alarm == alarm) else return false
+  is_due = raised.acknowledged_at is some(at) and now - at >= max_food_quiet_seconds
+  if is_due { raised.acknowledged_at = none }
+  is_due
+}
+
+pub fn Alarms.acknowledge(edit self, alarm: Alarm, now: Int) fails NotRaised {
   edit raised = @raised.first_where(each => each.alarm == alarm) else fail NotRaised {}
-  raised.is_acknowledged = true
+  raised.silence(now)
   @drop_settled()
 }
 
-pub fn Alarms.acknowledge_all(edit self) {
-  for edit raised in @raised { raised.is_acknowledged = true }
+pub fn Alarms.acknowledge_all(edit self, now: Int) {
+  for edit raised in @raised { raised.silence(now) }
   @drop_settled()
+}
+
+fn Raised.silence(edit self, now: Int) {
+  if @acknowledged_at is none { @acknowledged_at = now }
 }
 
 fn Alarms.drop_settled(edit self) {
-  @raised.retain(raised => raised.is_active or not raised.is_acknowledged)
+  @raised.retain(raised => raised.is_active or raised.acknowledged_at is none)
 }

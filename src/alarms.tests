@@ -3,17 +3,17 @@ test "an alarm outlasts its trouble until it's acknowledged" {
   for now, is_active in [false, true, true, false] { alarms.update(:door_open, is_active, now) }
   expect alarms.raised == [Raised { alarm: :door_open, at: 1, is_active: false }]
 
-  alarms.acknowledge(:door_open)
+  alarms.acknowledge(:door_open, 4)
   expect alarms.raised.is_empty()
-  expect alarms.acknowledge(:door_open) fails NotRaised {}
+  expect alarms.acknowledge(:door_open, 4) fails NotRaised {}
 }
 
 test "an acknowledged alarm stays listed while its trouble lasts, and rings anew the next time" {
   var alarms = Alarms.new()
   alarms.update(:food_warm, true, 0)
-  alarms.acknowledge_all()
+  alarms.acknowledge_all(0)
   alarms.update(:food_warm, true, 1)
-  expect alarms.raised == [Raised { alarm: :food_warm, at: 0, is_acknowledged: true }]
+  expect alarms.raised == [Raised { alarm: :food_warm, at: 0, acknowledged_at: 0 }]
 
   alarms.update(:food_warm, false, 2)
   expect alarms.raised.is_empty()
@@ -26,14 +26,14 @@ test "acknowledging one alarm leaves the others ringing" {
   var alarms = Alarms.new()
   alarms.update(:food_warm, true, 0)
   alarms.update(:door_open, true, 0)
-  alarms.acknowledge(:door_open)
-  expect alarms.raised.map(raised => raised.is_acknowledged) == [false, true]
+  alarms.acknowledge(:door_open, 1)
+  expect alarms.raised.map(raised => raised.acknowledged_at) == [none, some(1)]
 }
 
 type Event = trouble(Alarm, is_active: Bool) | ack(Alarm) | ack_all
 
 // One alarm's lamp and bell, written from NOTES.md.
-type Lamp { since: Int? = none, is_lit: Bool = false, is_ringing: Bool = false }
+type Lamp { since: Int? = none, is_lit: Bool = false, is_ringing: Bool = false, last_rang: Int = 0 }
 
 fn Lamp.see(edit self, is_active: Bool, now: Int) {
   if is_active and not @is_lit {
@@ -44,11 +44,17 @@ fn Lamp.see(edit self, is_active: Bool, now: Int) {
   @is_lit = is_active
 }
 
-test "each alarm rings from its trouble until its ACK, whatever the others do" (
+// The events are an hour apart.
+test "each alarm rings from its trouble until its ACK, and the food's again, whatever the others do" (
   events: List<Event>,
 ) {
   var alarms = Alarms.new(), lamps = Alarm.all.map(_ => Lamp {})
-  for now, event in events {
+  for hour, event in events {
+    now = hour * 3_600
+    for edit lamp in lamps {
+      if lamp.is_ringing { lamp.last_rang = now }
+    }
+
     match event {
       :trouble(alarm, is_active) => {
         alarms.update(alarm, is_active, now)
@@ -57,28 +63,33 @@ test "each alarm rings from its trouble until its ACK, whatever the others do" (
       :ack(alarm) => {
         edit lamp = lamps[Int(alarm)]
         if lamp.is_lit or lamp.is_ringing {
-          alarms.acknowledge(alarm)
+          alarms.acknowledge(alarm, now)
         } else {
-          expect alarms.acknowledge(alarm) fails NotRaised {}
+          expect alarms.acknowledge(alarm, now) fails NotRaised {}
         }
 
         lamp.is_ringing = false
       }
       :ack_all => {
-        alarms.acknowledge_all()
+        alarms.acknowledge_all(now)
         for edit lamp in lamps { lamp.is_ringing = false }
       }
     }
 
     var expected = List<Raised>()
     for alarm in Alarm.all {
-      lamp = lamps[Int(alarm)]
+      edit lamp = lamps[Int(alarm)]
+      is_quiet = lamp.is_lit and not lamp.is_ringing
+      is_due = alarm is :food_warm and is_quiet and now == lamp.last_rang + 4 * 3_600
+      if is_due { lamp.is_ringing = true }
+      expect alarms.repeat_if_due(alarm, now) == is_due
+
       if lamp.since is some(at) and (lamp.is_lit or lamp.is_ringing) {
         expected.push(Raised {
           alarm,
           at,
           is_active: lamp.is_lit,
-          is_acknowledged: not lamp.is_ringing,
+          acknowledged_at: if lamp.is_ringing { none } else { lamp.last_rang },
         })
       }
     }

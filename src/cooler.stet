@@ -129,12 +129,12 @@ pub fn Cooler.set_fans(edit self, setting: FanSetting) { @controller.set_fans(se
 
 pub fn Cooler.acknowledge(edit self, alarm: Alarm) fails NotRaised {
   if @alarms.ringing().has(alarm) { @events.add(@seconds, :acknowledged(alarm)) }
-  @alarms.acknowledge(alarm)
+  @alarms.acknowledge(alarm, @seconds)
 }
 
 pub fn Cooler.acknowledge_all(edit self) {
   @events.add_all(@seconds, @alarms.ringing().map(alarm => Event.acknowledged(alarm)))
-  @alarms.acknowledge_all()
+  @alarms.acknowledge_all(@seconds)
 }
 
 // ## The passing of time
@@ -243,6 +243,7 @@ fn Cooler.update_alarm(edit self, alarm: Alarm) {
   }
 
   @alarms.update(alarm, is_active, @seconds)
+  if @alarms.repeat_if_due(alarm, @seconds) { @events.add(@seconds, :alarm_repeated(alarm)) }
 }
 
 fn Cooler.has_trouble(self, alarm: Alarm) -> Bool {

@@ -234,6 +234,23 @@ test "short warm spells add up on the record, but don't ring the food's alarm" {
   expect cooler.warmth.total_seconds == 60 * minute and not cooler.has_raised(:food_warm)
 }
 
+test "the food's alarm repeats only if its trouble outlasts the four hours, and is then kept listed" {
+  var cooler = Cooler.new()
+  cooler.add_stock(10, 70)
+  var unheeded = copy cooler
+  unheeded.run(30 * minute)
+  while unheeded.alarms.is_active(:food_warm) { unheeded.step() }
+
+  seconds_past = each(0, 1)
+  cooler.run(unheeded.seconds - 4 * hour - seconds_past)
+  cooler.acknowledge(:food_warm)
+  cooler.run(4 * hour + seconds_past)
+  events = cooler.events.latest().map(logged => logged.event)
+  expect events.count(event => event is :alarm_repeated(_)) == seconds_past
+  expect cooler.has_raised(:food_warm) == (seconds_past == 1)
+  expect not cooler.alarms.is_active(:food_warm) and cooler.warmth == unheeded.warmth
+}
+
 test "a pressure switch raises only its own alarm" {
   (faults, alarm): (List<Fault>, Alarm) = each(
     ([:dead_condenser_fan], :high_pressure),

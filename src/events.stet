@@ -12,6 +12,7 @@ pub type Event =
   | defrost_started(Trigger)
   | defrost_ended(Ending)
   | alarm_began(Alarm)
+  | alarm_repeated(Alarm)
   | alarm_ended(Alarm)
   | acknowledged(Alarm)
 

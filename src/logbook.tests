@@ -48,6 +48,7 @@ fn Notes.pass_second(edit self) {
   earlier = @polls.last()?.outputs else Outputs {}
   warm_before = @cooler.warmth.total_seconds
   listed = copy @cooler.alarms.raised
+  ringing = @cooler.alarms.ringing()
   @cooler.run(1)
 
   outputs = @cooler.controller.outputs
@@ -72,6 +73,9 @@ fn Notes.pass_second(edit self) {
     match (is_lit(listed, alarm), is_lit(@cooler.alarms.raised, alarm)) {
       (false, true) => @note(now + 1, :alarm_began(alarm))
       (true, false) => @note(now + 1, :alarm_ended(alarm))
+      (true, true) if not ringing.has(alarm) and @cooler.alarms.ringing().has(alarm) => {
+        @note(now + 1, :alarm_repeated(alarm))
+      }
       else => {}
     }
   }
@@ -141,4 +145,18 @@ test "the logbook agrees with polling as every alarm begins, is acknowledged and
     expect happened.has(:alarm_began(alarm)) and happened.has(:alarm_ended(alarm))
     expect happened.has(:acknowledged(alarm))
   }
+}
+
+test "the logbook agrees with polling as the food's alarm repeats, just before the door's begins" {
+  notes = compare([
+    (0, :stock(100, 165)),
+    (1_817, :acknowledge(:food_warm)),
+    (13_800, :door(true)),
+    (600, :door(false)),
+  ])
+  expect notes.events.last_items(3).map(logged => (logged.at, logged.event)) == [
+    (16_217, Event.alarm_repeated(:food_warm)),
+    (16_217, :alarm_began(:door_open)),
+    (16_217, :door_closed),
+  ]
 }

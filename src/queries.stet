@@ -64,7 +64,7 @@ fn status(cooler: Cooler) -> List<Text> {
     "valve={Reading.units(outputs.valve)}",
     "defrost_in={clock(cooler.controller.defroster.due_in())}",
     warm_total(cooler.warmth),
-    "ringing={cooler.alarms.raised.count(raised => not raised.is_acknowledged)}",
+    "ringing={cooler.alarms.raised.count(raised => raised.acknowledged_at is none)}",
   ]
 }
 
@@ -155,7 +155,7 @@ fn alarm_line(raised: Raised) -> Text {
     "alarm={raised.alarm.name}",
     "raised={clock(raised.at)}",
     "active={yes_or_no(raised.is_active)}",
-    "acknowledged={yes_or_no(raised.is_acknowledged)}",
+    "acknowledged={yes_or_no(raised.acknowledged_at is not none)}",
   ].join(" ")
 }
 
@@ -193,6 +193,7 @@ fn event_words(event: Event) -> Text {
     :defrost_started(trigger) => "defrost_started started_by={trigger.name}"
     :defrost_ended(ending) => "defrost_ended ended_by={ending.name}"
     :alarm_began(alarm) => "alarm_began alarm={alarm.name}"
+    :alarm_repeated(alarm) => "alarm_repeated alarm={alarm.name}"
     :alarm_ended(alarm) => "alarm_ended alarm={alarm.name}"
     :acknowledged(alarm) => "acknowledged alarm={alarm.name}"
   }
