@@ -143,6 +143,14 @@ entries is only tested.
 
 That a delivery stays in the box until it has cooled, and the list of spells, are only tested.
 
+**The food's alarm.**
+- A listed `food_warm` is never silent for more than four hours at a stretch. The silence is timed from the
+  `ACK` that began it, and no later one puts that off.
+- Neither that `ACK` nor the ringing again changes the warm total, which goes by the probe alone.
+
+That it's listed when the food is warm, that it doesn't repeat early, and that no other alarm repeats, are
+only tested.
+
 **The diagnosis.**
 - It never comes from knowing what was planted. Two coolers whose instruments have read the same, and
   that were asked for the same defrosts and fan settings, give the same reply to `DIAGNOSE`, whatever

@@ -1,4 +1,5 @@
 // The requests that change the cooler.
+import ./alarms { has_only_silenced }
 import ./controller { with_setting }
 import ./cooler { Cooler, after_seconds }
 import ./history { has_only_grown }
@@ -16,6 +17,11 @@ pub fn run(edit cooler: Cooler, command: Command) -> Text {
     identical(cooler.plant, old cooler.plant)
   } else if command is not :wait(_) {
     cooler.alarms == old cooler.alarms
+  }
+
+  // A silence is timed from the ACK that began it, and no later one moves that.
+  claim if command is not :wait(_) {
+    has_only_silenced(old cooler.alarms.raised, cooler.alarms.raised, cooler.seconds)
   }
 
   // A wait lasts as long as was asked, and nothing else moves the clock.

@@ -194,6 +194,20 @@ fn Cooler.step(edit self) {
       == (@plant.history.latest.compressor and not old @plant.history.latest.compressor)
     and second.is_heating == @plant.history.latest.heater
 
+  // Its gauges and its cause are the diagnosis's.
+  claim @trend.all.last()?.gauges
+    == if @evidence.run?.at == old @seconds { some(probes) } else { none }
+  claim @trend.all.last()?.cause
+    == if @seconds % 60 == 0 {
+      first_cause(@seconds, @closing_load, @evidence, @defrosts)
+    } else {
+      none
+    }
+
+  // **The food's alarm** never ends a second four hours into a silence, and time starts no silence.
+  claim alarms.is_food_heard(@alarms.raised, @seconds)
+  claim alarms.has_no_new_silence(old @alarms.raised, @alarms.raised)
+
   sensors = @plant.sensors()
   sample = Sample { at: @seconds, sensors, outputs: @controller.outputs }
   @warmth.step(@seconds, sensors.food)
@@ -233,17 +247,27 @@ fn Cooler.step(edit self) {
   })
 
   @door_open_seconds = if sensors.is_door_open { @door_open_seconds + 1 } else { 0 }
-  for alarm in Alarm.all { @update_alarm(alarm) }
+  troubles = Alarm.all.filter(alarm => @has_trouble(alarm))
+  update_alarms(edit @alarms, edit @events, troubles, @seconds)
 }
 
-fn Cooler.update_alarm(edit self, alarm: Alarm) {
-  is_active = @has_trouble(alarm)
-  if is_active != @alarms.is_active(alarm) {
-    @events.add(@seconds, if is_active { :alarm_began(alarm) } else { :alarm_ended(alarm) })
-  }
+fn update_alarms(edit listed: Alarms, edit log: EventLog, troubles: [Alarm], now: Int) {
+  claim alarms.is_food_heard(listed.raised, now)
+  claim alarms.has_no_new_silence(old listed.raised, listed.raised)
+  claim has_only_grown(old log.all, log.all)
 
-  @alarms.update(alarm, is_active, @seconds)
-  if @alarms.repeat_if_due(alarm, @seconds) { @events.add(@seconds, :alarm_repeated(alarm)) }
+  for done, alarm in Alarm.all {
+    invariant done == 0 or alarms.is_food_heard(listed.raised, now)
+    invariant alarms.has_no_new_silence(old listed.raised, listed.raised)
+
+    is_active = troubles.has(alarm)
+    if is_active != listed.is_active(alarm) {
+      log.add(now, if is_active { :alarm_began(alarm) } else { :alarm_ended(alarm) })
+    }
+
+    listed.update(alarm, is_active, now)
+    if listed.repeat_if_due(alarm, now) { log.add(now, :alarm_repeated(alarm)) }
+  }
 }
 
 fn Cooler.has_trouble(self, alarm: Alarm) -> Bool {
