@@ -831,3 +831,41 @@ test "the door's alarm doesn't ring again" {
     expect listed_by("ALARMS").has("alarm=door_open raised=0:10:00 active=yes acknowledged=yes")
   })
 }
+
+// ## The gasket and deliveries
+
+test "a torn gasket stays first while a large cold delivery settles, and is cleared once it's mended" {
+  delivery = each("2000 35", "2000 33", "2000 37", "1000 34")
+  with_server(() => {
+    send_all(["PLANT torn_gasket", "WAIT 120", "STOCK {delivery}"])
+    expect causes_through("WAIT 1440") == List<Text>.filled(1_440, "torn_gasket")
+
+    send_all(["REPAIR torn_gasket", "WAIT 180"])
+    expect listed_causes().is_empty()
+  })
+}
+
+test "a sound gasket isn't blamed for the last of a large delivery's heat" {
+  (fault_and_delivery, recovery) = each(
+    (
+      "PLANT low_refrigerant, WAIT 154, STOCK 2000 40, WAIT 448",
+      "REPAIR low_refrigerant, WAIT 194, DEFROST, WAIT 77",
+    ),
+    (
+      "FANS ON, PLANT weak_compressor, WAIT 264, STOCK 2000 40, WAIT 307",
+      "REPAIR weak_compressor, WAIT 215, FANS AUTO, DEFROST, WAIT 72",
+    ),
+  )
+  with_server(() => {
+    causes = causes_through("{fault_and_delivery}, {recovery}")
+    expect listed_causes().is_empty()
+    expect not (causes + causes_through("WAIT 1440")).has("torn_gasket")
+  })
+}
+
+test "a small delivery doesn't hold up the gasket's verdict" {
+  with_server(() => {
+    send_all(["PLANT torn_gasket", "STOCK 100 45", "WAIT 720"])
+    expect first_cause() == "torn_gasket"
+  })
+}
