@@ -204,6 +204,9 @@ fn Cooler.step(edit self) {
       none
     }
 
+  // **The gasket's verdict** stands while more than 500 pounds of deliveries are settling.
+  claim if (old @plant).room.delivered_pounds() > 500 { @evidence.warm_up == old @evidence.warm_up }
+
   // **The food's alarm** never ends a second four hours into a silence, and time starts no silence.
   claim alarms.is_food_heard(@alarms.raised, @seconds)
   claim alarms.has_no_new_silence(old @alarms.raised, @alarms.raised)

@@ -509,3 +509,24 @@ test "however the setting changes as a fault comes and goes, no other cause is e
     }
   }
 }
+
+// ## The gasket and deliveries
+
+// Only food that's near the box's own temperature gets past the probe.
+type Cool = Int where 33 <= it <= 45
+
+test "whatever is delivered and whenever, the gasket is listed just if it's torn" (
+  deliveries: [(Pause, Pounds, Cool); 3],
+) {
+  is_torn = each(false, true)
+  var cooler = with_faults(if is_torn { [:torn_gasket] } else { [] })
+  cooler.run(hour)
+  for (pause, pounds, temperature) in deliveries {
+    cooler.run(pause)
+    cooler.add_stock(pounds, temperature) catch NoSpace {} {}
+    for _ in 0..4 * hour / minute {
+      cooler.run(minute)
+      expect cooler.causes().has("torn_gasket") == is_torn
+    }
+  }
+}

@@ -55,8 +55,11 @@ pub fn Room.warmest_food(self) -> F64 {
   warmest
 }
 
+// What still counts toward the limit on stock.
+pub fn Room.delivered_pounds(self) -> Int { @deliveries.sum(delivery => delivery.pounds) }
+
 pub fn Room.add_stock(edit self, pounds: Pounds, temperature: StockTemperature) fails NoSpace {
-  total_pounds = @deliveries.sum(delivery => delivery.pounds) + pounds
+  total_pounds = @delivered_pounds() + pounds
   if @deliveries.size >= max_deliveries or total_pounds > max_delivered_pounds { fail NoSpace {} }
   @deliveries.push(Delivery { pounds, temperature: F64(temperature) })
 }
