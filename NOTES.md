@@ -4,6 +4,9 @@
 - Should `FANS ON` shorten the fans' wait after a defrost? The ticket doesn't mention defrosts, so rule 2
   stands as it was: the fans stay off until the compressor is running and the coil reads 30 °F or less. So
   a box that's idle, resting or tripped after a defrost has still air until its next run, even on `ON`.
+- Should the gasket's limit on deliveries be lower than 500 pounds? That much at 33 °F can still clear a torn
+  gasket: after `PLANT torn_gasket, WAIT 253, STOCK 500 33`, no cause is listed for 94 minutes. It happened
+  at 7 of 700 arrival times, and at none with 480 pounds or at 34 °F. The ticket gives 500, so that stands.
 
 ## Rules that must always hold
 1. The defrost heater and the compressor never run together.
@@ -23,6 +26,7 @@
 13. A heater whose latest defrost reading shows it drawing current is never listed.
 14. An active `food_warm` is never quiet for more than four hours at a stretch, and neither silencing it
     nor its ringing again changes the warm minutes.
+15. A large delivery that's still settling never changes the gasket's verdict.
 
 ## Other rules
 - Nothing is saved. A restart gives a new cooler with new food, no warm minutes and an empty logbook.
@@ -56,6 +60,8 @@
   in any current, or in the liquid's temperature after the drier, starts the four minutes again.
 - An off cycle in which the fans were switched on for even a second says nothing about the gasket. So
   after `FANS AUTO`, the first that counts is the one after the compressor's next stop.
+- One second with over 500 pounds settling spoils the warm-up that's being timed, as an open door does.
+  The controller senses those pounds, but no reply shows them.
 - `ON` melts the frost between runs, so the defrost interval grows, up to 16 hours. Back on `AUTO`, the
   coil can then really ice up and a defrost can time out, until the interval has been learned again.
 - A heater that draws no current scores 65, or 100 if the latest defrost timed out. With a working heater,

@@ -515,6 +515,8 @@ test "however the setting changes as a fault comes and goes, no other cause is e
 // Only food that's near the box's own temperature gets past the probe.
 type Cool = Int where 33 <= it <= 45
 
+// NOTES.md has an open question about a rare exception: 500 pounds at 33 °F, at just the wrong
+// time.
 test "whatever is delivered and whenever, the gasket is listed just if it's torn" (
   deliveries: [(Pause, Pounds, Cool); 3],
 ) {
@@ -529,4 +531,16 @@ test "whatever is delivered and whenever, the gasket is listed just if it's torn
       expect cooler.causes().has("torn_gasket") == is_torn
     }
   }
+}
+
+test "deliveries hold up the gasket's verdict only while they come to more than 500 pounds" {
+  (pounds, is_held_up): (Pounds, Bool) = each((250, false), (251, true))
+  var cooler = with_faults([:torn_gasket])
+  cooler.add_stock(250, 35)
+  cooler.add_stock(pounds, 35)
+  cooler.run(8 * hour)
+  expect cooler.causes().is_empty() == is_held_up
+
+  cooler.run(4 * hour)
+  expect cooler.causes() == ["torn_gasket"]
 }

@@ -14,6 +14,9 @@ const warm_up_from: Reading = 35.0
 const warm_up_to: Reading = 38.0
 const cold_food: Reading = 37.2
 
+// More than this warms or cools the air enough to sway the timing, whatever the food's probe reads.
+const max_settling_pounds = 500
+
 pub data Sample { at: Int, sensors: Sensors, outputs: Outputs }
 
 // How long the shut box took to warm up with everything off, which shows how much heat leaks in.
@@ -41,6 +44,21 @@ pub fn Evidence.observe(edit self, sample: Sample, has_tripped: Bool) {
     == (not sample.outputs.compressor and (sample.outputs.fans or old @is_off_cycle_fanned))
   claim if @is_off_cycle_fanned { @warm_up == old @warm_up and @warming_since is none }
 
+  // Nor from a warm-up that a large delivery was settling in, for even a second.
+  claim if sample.sensors.delivered_pounds > 500 {
+    @warm_up == old @warm_up and @warming_since is none
+  }
+
+  // A verdict is dated by the reading that ends its warm-up, which was timed without a break.
+  claim @warming_since is none
+    or @warming_since == old @warming_since
+    or @warming_since == sample.at
+  claim if @warm_up != old @warm_up {
+    @warm_up is some(timed)
+      and timed.at == sample.at
+      and old @warming_since == timed.at - timed.seconds
+  }
+
   outputs = sample.outputs
   is_steady =
     outputs.compressor and @previous is some(previous) and not has_jumped(previous, sample.sensors)
@@ -66,7 +84,8 @@ fn has_jumped(before: Sensors, after: Sensors) -> Bool {
 
 fn Evidence.time_warm_up(edit self, sample: Sample) {
   sensors = sample.sensors
-  if sensors.is_door_open or sensors.food > cold_food or @is_off_cycle_fanned {
+  is_stock_in_way = sensors.food > cold_food or sensors.delivered_pounds > max_settling_pounds
+  if sensors.is_door_open or is_stock_in_way or @is_off_cycle_fanned {
     @warming_since = none
   } else if sensors.box <= warm_up_from {
     @warming_since = sample.at  // This is the reading that stops the compressor.

@@ -27,6 +27,7 @@ pub data Sensors {
   condenser_fan_amps: Reading,
   evaporator_amps: Reading,  // for its fans and its heater together
   is_door_open: Bool,
+  delivered_pounds: Int,  // that haven't yet reached the stored food's temperature
 }
 
 // The few readings that the diagnosis takes as they stand, and doesn't wait for to settle.
