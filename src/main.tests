@@ -869,3 +869,32 @@ test "a small delivery doesn't hold up the gasket's verdict" {
     expect first_cause() == "torn_gasket"
   })
 }
+
+// ## When the gasket was last judged
+
+test "the diagnosis says when the gasket was last judged, which ON holds up until AUTO" {
+  with_server(() => {
+    expect send("a", "DIAGNOSE") == "OK 1\ngauges_read=never gasket_read=never"
+
+    send_all(["PLANT torn_gasket", "WAIT 120"])
+    found = listed_by("DIAGNOSE")
+    expect found[0] == "gauges_read=1:59:59 gasket_read=1:44:49"
+    expect has_pairs(found[1], ["cause=torn_gasket", "seen=1:44:49"])
+
+    send_all(["FANS ON", "REPAIR torn_gasket", "WAIT 1440"])
+    expect field(send("a", "DIAGNOSE"), "gasket_read") == "1:44:49"
+    expect listed_causes() == ["torn_gasket"]
+
+    send_all(["FANS AUTO", "WAIT 120"])
+    expect seconds_in(field(send("a", "DIAGNOSE"), "gasket_read")) > 26 * 3_600
+    expect listed_causes().is_empty()
+  })
+}
+
+test "with a busy door, the diagnosis says that the gasket has never been judged" {
+  with_server(() => {
+    send_all(["PLANT torn_gasket"])
+    for _ in 0..180 { send_all(["DOOR OPEN", "WAIT 1", "DOOR CLOSE", "WAIT 7"]) }
+    expect field(send("a", "DIAGNOSE"), "gasket_read") == "never"
+  })
+}
