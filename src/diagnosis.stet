@@ -45,6 +45,11 @@ pub fn diagnose(now: Int, load: Load, evidence: Evidence, defrost: Defrost?) -> 
   claim result.any(each => each.cause is :dead_heater)
     == (evidence.heating is some(latest) and latest.sensors.evaporator_amps <= 0.0)
 
+  // **The gasket** is only listed from its latest verdict, and is dated by that.
+  claim every each in result {
+    if each.cause is :torn_gasket { evidence.warm_up?.at == each.seen_at }
+  }
+
   var findings = judge_load(now, load)
   if evidence.run is some(run) {
     findings += judge_feed(run) + judge_high_side(run)

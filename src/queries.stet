@@ -103,11 +103,13 @@ fn gauges(sensors: Sensors) -> List<Text> {
 
 // The first line tells a clean bill of health from a list that's empty for want of readings.
 fn diagnosis_lines(evidence: Evidence, findings: [Finding]) -> List<Text> {
+  claim result.first()
+    == "gauges_read={clock_or_never(evidence.run?.at)} gasket_read={clock_or_never(evidence.warm_up?.at)}"
+
   // The rest are the causes, each once, and in the order of their ranking.
   claim result.size >= 1 and result[1..] == findings.map(finding_line)
 
-  read_at: Text = if evidence.run is some(run) { clock(run.at) } else { "never" }
-  var lines: List<Text> = ["gauges_read={read_at}"]
+  var lines: List<Text> = ["gauges_read={clock_or_never(evidence.run?.at)}"]
   lines + findings.map(finding_line)
 }
 
@@ -232,3 +234,9 @@ fn clock(seconds: Int) -> Text {
 
 expect clock(0) == "0:00:00"
 expect clock(90_125) == "25:02:05"
+
+fn clock_or_never(seconds: Int?) -> Text {
+  if seconds is some(at) { clock(at) } else { "never" }
+}
+
+expect clock_or_never(none) == "never" and clock_or_never(0) == "0:00:00"
