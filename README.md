@@ -25,7 +25,7 @@ That prints:
     OK time=24:00:00 mode=cooling box=42.7 food=42.0 coil=38.5 frost=0.0 door=closed compressor=on fans=on heater=off valve=100.0 defrost_in=15:27:07 warm_minutes=395 ringing=1
     OK suction=25.6 evaporating=-8.6 suction_line=42.3 superheat=50.9 head=222.2 condensing=95.8 liquid_line=94.8 subcooling=1.0 drier_outlet=94.8 return_air=42.7 supply_air=40.2 condenser_air=85.0 compressor_amps=4.0 condenser_fan_amps=0.7 evaporator_amps=0.9
     OK 3
-    gauges_read=23:59:59
+    gauges_read=23:59:59 gasket_read=never
     cause=low_refrigerant score=100 seen=23:59:59 why=superheat 50.9 F at 25.6 psig, subcooling 1.0 F
     cause=restricted_drier score=35 seen=23:59:59 why=superheat 50.9 F at 25.6 psig, 0.0 F drop across the drier
 
@@ -39,7 +39,7 @@ pounds. Times are `h:mm:ss` on the cooler's clock.
 |-|-|
 | `STATUS` | The mode, the main temperatures, and what's switched on. `valve` is in percent, `defrost_in` is in the compressor's running time, and `ringing` counts unacknowledged alarms. `frost` is a look at the coil, which the controller doesn't get |
 | `GAUGES` | Pressures, line and air temperatures, superheat, subcooling and amps |
-| `DIAGNOSE` | When the gauges were last read in a settled run, and then the likely causes, best first. A score out of 100 says how well the readings fit, and `why` takes the rest of its line |
+| `DIAGNOSE` | When the gauges were last read in a settled run and when the gasket was last judged, or `never`, and then the likely causes, best first. A score out of 100 says how well the readings fit, and `why` takes the rest of its line |
 | `DEFROSTS` | The latest 20 defrosts: how long each took, how it ended, and the interval learned from it |
 | `WARM` | All the minutes that any food has spent above 41 °F, and the latest warm spells |
 | `ALARMS` | The alarms that are active or unacknowledged: `food_warm`, `door_open`, `high_pressure`, `low_pressure` and `defrost_timeout` |
@@ -60,8 +60,18 @@ The modes are `idle`, `resting`, `cooling`, `defrosting`, `dripping`, `fan_delay
 `low_pressure`. Besides the faults, the diagnosis can name `iced_coil`, `door_open` and `warm_stock`.
 
 On `FANS ON`, a box that's cold enough shows `mode=idle compressor=off fans=on`. The fans still stop for a
-defrost, and wait after it until the compressor has chilled the coil. The gasket is judged only from an
-off cycle with the fans stopped, so it takes `AUTO` to find a torn gasket, or to clear a mended one.
+defrost, and wait after it until the compressor has chilled the coil.
+
+The gasket is judged by how fast the box warms from 35 °F to 38 °F between two runs. `gasket_read` is when
+that last happened, whether it was found sound or torn, and is the `seen` of a listed `torn_gasket`. That
+verdict stands until the next, so an old or missing time means that the gasket may have torn, or been
+mended, since. These keep it from being judged:
+- The fans run in the off cycle. So it takes `AUTO` to find a torn gasket, or to clear a mended one.
+- The door is opened, or a defrost's heater runs, during the warm-up.
+- Any food reads above 37.2 °F.
+- More than 500 pounds of deliveries, in all, still count toward the limit on stock. A delivery counts until
+  it has reached the stored food's temperature, which can take a day.
+- The box never gets down to 35 °F, as when another fault spoils the cooling.
 
 If `food_warm` is still active four hours after the `ACK` that silenced it, it rings again, and keeps its
 `raised`. An `ACK` that finds it already silent doesn't put that off. No other alarm repeats.

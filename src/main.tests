@@ -272,12 +272,12 @@ test "no warm minute is lost when some clients acknowledge while others wait" {
 test "the diagnosis says when it has no gauges yet, and then ranks the causes" {
   with_server(() => {
     expect send("a", "PLANT low_refrigerant") == "OK"
-    expect send("a", "DIAGNOSE") == "OK 1\ngauges_read=never"
+    expect send("a", "DIAGNOSE") == "OK 1\ngauges_read=never gasket_read=never"
 
     _ = send("a", "WAIT 30")
     reply = send("a", "DIAGNOSE")
     lines = reply.lines()
-    expect lines[..2] == ["OK 3", "gauges_read=0:29:59"]
+    expect lines[..2] == ["OK 3", "gauges_read=0:29:59 gasket_read=never"]
     expect lines[2].starts_with("cause=low_refrigerant score=100 seen=0:29:59 why=superheat ")
     expect lines[3].starts_with("cause=restricted_drier score=35 ")
   })

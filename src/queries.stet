@@ -109,7 +109,9 @@ fn diagnosis_lines(evidence: Evidence, findings: [Finding]) -> List<Text> {
   // The rest are the causes, each once, and in the order of their ranking.
   claim result.size >= 1 and result[1..] == findings.map(finding_line)
 
-  var lines: List<Text> = ["gauges_read={clock_or_never(evidence.run?.at)}"]
+  gauges_read = clock_or_never(evidence.run?.at)
+  gasket_read = clock_or_never(evidence.warm_up?.at)
+  var lines: List<Text> = ["gauges_read={gauges_read} gasket_read={gasket_read}"]
   lines + findings.map(finding_line)
 }
 
