@@ -1,9 +1,6 @@
 # Notes
 
 ## Open questions
-- Should `FANS ON` shorten the fans' wait after a defrost? The ticket doesn't mention defrosts, so rule 2
-  stands as it was: the fans stay off until the compressor is running and the coil reads 30 °F or less. So
-  a box that's idle, resting or tripped after a defrost has still air until its next run, even on `ON`.
 - Should the gasket's limit on deliveries be lower than 500 pounds? That much at 33 °F can still clear a torn
   gasket: after `PLANT torn_gasket, WAIT 253, STOCK 500 33`, no cause is listed for 94 minutes. It happened
   at 7 of 700 arrival times, and at none with 480 pounds or at 34 °F. The ticket gives 500, so that stands.
@@ -35,6 +32,7 @@
 - Food is warm above 41 °F, and the warmest food in the box decides. So a warm delivery counts until it
   has cooled.
 - After a defrost, the fans' wait has no limit and no alarm of its own. `STATUS` shows `fan_delay`.
+  `FANS ON` doesn't shorten it, so a box that's idle, resting or tripped has still air until its next run.
 - A pressure trip's gauges count, however unsettled they are. So if one fault is mended just before
   another trips, a sound part can be listed under the real cause until the next trip.
 - The kitchen is always at 80 °F, and the condenser's air at 85 °F. The box holds 1,500 pounds of food.

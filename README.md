@@ -164,13 +164,19 @@ only tested.
 **The diagnosis.**
 - It never comes from knowing what was planted. Two coolers whose instruments have read the same, and
   that were asked for the same defrosts and fan settings, give the same reply to `DIAGNOSE`, whatever
-  faults or frost they have. Planting or repairing a fault changes no reading until time passes.
+  faults or frost they have. The instruments include the door's switch and the pounds of deliveries that
+  are still settling. Planting or repairing a fault changes no reading until time passes.
 - The compiler also refuses any call of `Faults.has`, which says whether a fault is planted, outside the
   physics and `FAULTS`.
 - `DIAGNOSE` lists its causes with higher scores first, and a tie always goes the same way.
+- `dead_heater` is listed exactly when the heater drew no current in the latest second that it was switched
+  on, however that defrost ended.
+- The gasket's verdict never changes while more than 500 pounds of deliveries are settling, and never comes
+  from a warm-up in which they were.
+- `gasket_read` is the time of that verdict, and so is the `seen` of a listed `torn_gasket`.
 
-It isn't proved that the diagnosis is right. Which causes are found, and their scores, are only tested, and
-REVIEWS.md has cases in which a sound part is ranked first.
+It isn't proved that the diagnosis is right. That the gasket is ever judged, which other causes are found,
+and the scores are only tested. NOTES.md has a case in which a smaller delivery hides a torn gasket.
 
 **The logbook.**
 - `TREND`'s periods run up to now with no gap or overlap, and go back as far as `rows` and the 168 hours
@@ -205,5 +211,6 @@ its unfinished change to the cooler would be dropped. No test has seen that happ
   thresholds suit this simulated unit only.
 - That the `FANS` setting gets no sound part ranked first: on `ON` with those mixes, as the setting
   changes while a fault comes and goes, and on going back to `AUTO` within an off cycle or after days.
-- The alarms, the real-time clock's pace, clients that act at once, shutting down, and the rest of each
-  reply.
+- That a delivery leaves a torn gasket listed and a sound one not, but for that case in NOTES.md.
+- The rest of the alarms, the real-time clock's pace, clients that act at once, shutting down, and the rest
+  of each reply.

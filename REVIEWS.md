@@ -1,5 +1,8 @@
 # Reviews
 
+Bugs 1 to 3 below have since been mended. `food_warm` now rings again, and `DIAGNOSE` says when the gasket
+was last judged. The owner has decided that the other gaps stay as they are.
+
 ## 2027-01-09, of commit 7628003
 
 Two bugs, both in the diagnosis. Each input below goes to a new server with `--speed 0`, a request to a line.
