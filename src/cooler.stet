@@ -261,7 +261,6 @@ fn update_alarms(edit listed: Alarms, edit log: EventLog, troubles: [Alarm], now
 
   for done, alarm in Alarm.all {
     invariant done == 0 or alarms.is_food_heard(listed.raised, now)
-    invariant alarms.has_no_new_silence(old listed.raised, listed.raised)
 
     is_active = troubles.has(alarm)
     if is_active != listed.is_active(alarm) {

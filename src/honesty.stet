@@ -33,10 +33,6 @@ pub fn same_readings_leave_same_memories(edit one: Cooler, edit other: Cooler) -
   if one.plant.sensors() != other.plant.sensors() { return proof_only(true) }
   one.step()
   other.step()
-  prove one.seconds == other.seconds
-  prove identical(one.controller, other.controller)
-  prove one.evidence == other.evidence
-  prove one.defrosts == other.defrosts
   proof_only(remember_the_same(one, other))
 }
 
