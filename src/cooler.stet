@@ -204,6 +204,16 @@ fn Cooler.step(edit self) {
       none
     }
 
+  // **The evidence** sees each second's true readings, with the outputs that led to them.
+  claim Evidence.observe.calls.size == 1
+  claim before Evidence.observe(_, given, _) {
+    given == Sample {
+      at: old @seconds,
+      sensors: (old @plant).sensors(),
+      outputs: old @controller.outputs,
+    }
+  }
+
   // **The gasket's verdict** stands while more than 500 pounds of deliveries are settling.
   claim if (old @plant).room.delivered_pounds() > 500 { @evidence.warm_up == old @evidence.warm_up }
 
