@@ -11,7 +11,9 @@ A logbook keeps the last week, to be read afterwards.
     out/main --listen 127.0.0.1:9000 --speed 0
 
 `--speed` is the number of simulated seconds in a real one, from 0 to 3600, and is 1 by default. With 0,
-only `WAIT` moves the clock. There's no sign-in, everyone shares one cooler, and nothing is saved.
+only `WAIT` moves the clock. There's no sign-in, so everyone who can reach the address shares one cooler,
+and may do anything to it. Nothing is saved. A restart gives a new cooler with new food, no warm minutes
+and an empty logbook.
 
 Connect with any client that sends lines. In bash:
 
@@ -72,6 +74,11 @@ mended, since. These keep it from being judged:
 - More than 500 pounds of deliveries, in all, still count toward the limit on stock. A delivery counts until
   it has reached the stored food's temperature, which can take a day.
 - The box never gets down to 35 °F, as when another fault spoils the cooling.
+
+A very cold delivery of 500 pounds, or just under, can hide a torn gasket for a while, since it slows the
+warm-up without keeping it from being judged. On a new server with `--speed 0`, send `PLANT torn_gasket`,
+`WAIT 253`, `STOCK 500 33` and `WAIT 60`. `DIAGNOSE` then lists no cause, and has `gasket_read=4:26:10`.
+After another `WAIT 120`, it lists `torn_gasket` again. With `STOCK 501 33`, that stays first throughout.
 
 If `food_warm` is still active four hours after the `ACK` that silenced it, it rings again, and keeps its
 `raised`. An `ACK` that finds it already silent doesn't put that off. No other alarm repeats.
@@ -176,7 +183,7 @@ only tested.
 - `gasket_read` is the time of that verdict, and so is the `seen` of a listed `torn_gasket`.
 
 It isn't proved that the diagnosis is right. That the gasket is ever judged, which other causes are found,
-and the scores are only tested. NOTES.md has a case in which a smaller delivery hides a torn gasket.
+and the scores are only tested.
 
 **The logbook.**
 - `TREND`'s periods run up to now with no gap or overlap, and go back as far as `rows` and the 168 hours
@@ -192,7 +199,7 @@ and the scores are only tested. NOTES.md has a case in which a smaller delivery 
   `EVENTS`, whatever faults they have.
 
 A row's gauges and `cause`, and that each event is logged when it happens, are only tested, against polling
-every second. That the logbook's memory stops growing, and its speed, were measured by hand.
+every second. That the logbook's memory stops growing once it's full, and its speed, were measured by hand.
 
 ## What's checked as it runs
 
@@ -211,6 +218,6 @@ its unfinished change to the cooler would be dropped. No test has seen that happ
   thresholds suit this simulated unit only.
 - That the `FANS` setting gets no sound part ranked first: on `ON` with those mixes, as the setting
   changes while a fault comes and goes, and on going back to `AUTO` within an off cycle or after days.
-- That a delivery leaves a torn gasket listed and a sound one not, but for that case in NOTES.md.
+- That a delivery leaves a torn gasket listed and a sound one not, but for the very cold one above.
 - The rest of the alarms, the real-time clock's pace, clients that act at once, shutting down, and the rest
   of each reply.
