@@ -1,7 +1,10 @@
 // These tests run the real main on a simulated network and clock.
-import tasks
 import server/scenarios { checkpoint, send_sigterm, wait, write_bytes }
 import ./faults { Fault }
+import ./scenes/client {
+  causes_through, field, first_cause, has_pairs, listed_by, listed_causes, poll, seconds_in, send,
+  send_all, send_at_once,
+}
 
 with scenarios
 
@@ -10,30 +13,6 @@ fn with_server(scenario: fn()) { at_speed("0", scenario) }
 
 fn at_speed(speed: Str, scenario: fn()) {
   scenarios.run(main, settings: ["--listen", "127.0.0.1:8090", "--speed", speed], scenario)
-}
-
-// Sends a request on the named connection, which stays open, and returns the reply.
-fn send(connection: Str, request: Str) -> Text {
-  write_bytes(connection, "{request}\n", 1s).bytes().utf8_lossy().trim_end()
-}
-
-// The value of `name=value` in a reply.
-fn field(reply: Str, name: Str) -> Text {
-  for word in reply.words() {
-    if word.strip_prefix("{name}=") is some(value) { return value }
-  }
-
-  panic("the reply has no {name}: {reply}")
-}
-
-// Reads `h:mm:ss`.
-fn seconds_in(time: Str) -> Int {
-  var seconds = 0
-  for part in time.split(':') {
-    seconds = seconds * 60 + (part.to_int() else panic("not a time"))
-  }
-
-  seconds
 }
 
 test "clients share one cooler" {
@@ -57,15 +36,14 @@ test "the cooler runs by itself between polls, at the speed that was asked for" 
 
 test "clients that wait at once each move the clock" {
   with_server(() => {
-    replies = simulate(only: [], () => tasks.map_index(3, i => send("client-{i}", "WAIT 1")))
+    replies = send_at_once("WAIT 1, WAIT 1, WAIT 1")
     expect replies.map(reply => field(reply, "time")).sorted() == ["0:01:00", "0:02:00", "0:03:00"]
   })
 }
 
 test "long waits that overlap add up" {
   with_server(() => {
-    requests = ["WAIT 60", "WAIT 61", "WAIT 180"]
-    _ = simulate(only: [], () => tasks.map_index(3, i => send("client-{i}", requests[i])))
+    _ = send_at_once("WAIT 60, WAIT 61, WAIT 180")
     expect field(send("a", "STATUS"), "time") == "5:01:00"
   })
 }
@@ -90,7 +68,7 @@ test "the door opens and closes" {
 
 test "when two clients want the last of the shelf space at once, one gets it" {
   with_server(() => {
-    replies = simulate(only: [], () => tasks.map_index(2, i => send("client-{i}", "STOCK 1500 70")))
+    replies = send_at_once("STOCK 1500 70, STOCK 1500 70")
     expect replies.sorted() == ["ERR no_space", "OK"]
     expect field(send("a", "STATUS"), "food") == "70.0"
   })
@@ -105,11 +83,11 @@ test "a defrost goes through its modes, and is logged" {
   with_server(() => {
     expect send("a", "DEFROSTS") == "OK 0"
     expect field(send("a", "WAIT 5"), "mode") == "cooling"
-    expect send("a", "DEFROST") == "OK"
+    send_all("DEFROST")
     expect field(send("a", "WAIT 1"), "heater") == "on"
     expect send("b", "DEFROST") == "ERR defrosting"
 
-    var stages = List.filled_by(8, _ => switches(send("a", "WAIT 1")))
+    var stages = poll(8).map(switches)
     stages.dedup()
     expect stages == [
       "defrosting off off on",
@@ -129,11 +107,11 @@ test "a compressor that's resting or tripped is shown as off, with the reason" {
     while field(send("a", "WAIT 1"), "mode") == "cooling" {}
     expect switches(send("a", "STATUS")) == "idle off off off"
 
-    expect send("a", "STOCK 2000 165") == "OK"
+    send_all("STOCK 2000 165")
     expect switches(send("a", "WAIT 1")) == "resting off off off"
 
-    expect send("a", "PLANT dead_condenser_fan") == "OK"
-    var stages = List.filled_by(10, _ => switches(send("a", "WAIT 1")))
+    send_all("PLANT dead_condenser_fan")
+    var stages = poll(10).map(switches)
     stages.dedup()
     expect stages == ["resting off off off", "cooling on on off", "high_pressure off off off"]
   })
@@ -141,11 +119,8 @@ test "a compressor that's resting or tripped is shown as off, with the reason" {
 
 test "a compressor that the suction has tripped is shown so" {
   with_server(() => {
-    for fault in ["low_refrigerant", "restricted_drier"] {
-      expect send("a", "PLANT {fault}") == "OK"
-    }
-
-    stages = List.filled_by(6, _ => switches(send("a", "WAIT 1")))
+    send_all("PLANT low_refrigerant, PLANT restricted_drier")
+    stages = poll(6).map(switches)
     expect stages.has("low_pressure off off off")
   })
 }
@@ -154,13 +129,12 @@ test "a defrost that times out is logged so, and the next one comes after two ho
   with_server(() => {
     expect field(send("a", "STATUS"), "defrost_in") == "4:00:00"
     expect field(send("a", "WAIT 5"), "defrost_in") == "3:55:01"
-    for request in ["PLANT dead_heater", "DEFROST"] { expect send("a", request) == "OK" }
+    send_all("PLANT dead_heater, DEFROST")
     expect field(send("a", "WAIT 31"), "defrost_in") == "2:00:00"
     expect send("a", "DEFROSTS")
       == "OK 1\nended=0:35:00 started_by=mechanic took=0:30:00 ended_by=time_limit next_after=2:00:00"
 
-    expect send("a", "REPAIR dead_heater") == "OK"
-    _ = send("a", "WAIT 360")
+    send_all("REPAIR dead_heater, WAIT 360")
     log = send("a", "DEFROSTS")
     next = log.lines()[2]
     expect field(next, "started_by") == "schedule" and field(next, "ended_by") == "temperature"
@@ -169,12 +143,12 @@ test "a defrost that times out is logged so, and the next one comes after two ho
 
 test "a fault is planted, listed and repaired" {
   with_server(() => {
-    for _ in 0..2 { expect send("a", "PLANT low_refrigerant") == "OK" }
+    send_all("PLANT low_refrigerant, PLANT low_refrigerant")
     expect send("a", "FAULTS")
       .starts_with("OK 8\nfault=low_refrigerant planted=yes\nfault=restricted_drier planted=no\n")
     expect field(send("a", "WAIT 10"), "valve") == "100.0"
 
-    for _ in 0..2 { expect send("a", "REPAIR low_refrigerant") == "OK" }
+    send_all("REPAIR low_refrigerant, REPAIR low_refrigerant")
     expect not send("a", "FAULTS").contains("yes")
     expect send("a", "PLANT gremlins") == "ERR usage PLANT fault (see FAULTS)"
   })
@@ -182,10 +156,7 @@ test "a fault is planted, listed and repaired" {
 
 test "repairing one fault leaves the others" {
   with_server(() => {
-    for request in ["PLANT dead_heater", "PLANT torn_gasket", "REPAIR dead_heater"] {
-      expect send("a", request) == "OK"
-    }
-
+    send_all("PLANT dead_heater, PLANT torn_gasket, REPAIR dead_heater")
     listed = send("a", "FAULTS")
     expect listed.lines().filter(line => line.ends_with("yes")) == ["fault=torn_gasket planted=yes"]
   })
@@ -194,7 +165,7 @@ test "repairing one fault leaves the others" {
 test "warm stock is on the record while it cools, and afterward" {
   with_server(() => {
     expect send("a", "WARM") == "OK 1\nwarm_minutes=0"
-    expect send("a", "STOCK 100 50") == "OK"
+    send_all("STOCK 100 50")
     expect field(send("a", "WAIT 45"), "warm_minutes") == "45"
     expect send("a", "WARM")
       == "OK 2\nwarm_minutes=45\nstarted=0:00:00 lasted=0:45:00 peak=50.0 ongoing=yes"
@@ -210,10 +181,7 @@ test "the warm minutes outlast their alarm, and the list of spells" {
   with_server(() => {
     var warm_seconds = 0
     for _ in 0..60 {
-      for request in ["STOCK 1 45", "WAIT 180", "ACK ALL"] {
-        expect send("a", request).starts_with("OK")
-      }
-
+      send_all("STOCK 1 45, WAIT 180, ACK ALL")
       spells = send("a", "WARM")
       latest = spells.lines().last() else panic("there was no reply")
       warm_seconds += seconds_in(field(latest, "lasted"))
@@ -231,13 +199,13 @@ test "the warm minutes outlast their alarm, and the list of spells" {
 
 test "acknowledging the food's alarm leaves its warm minutes, and they go on counting" {
   with_server(() => {
-    expect send("a", "STOCK 100 70") == "OK"
+    send_all("STOCK 100 70")
     expect field(send("a", "WAIT 29"), "ringing") == "0"
     expect send("a", "ACK food_warm") == "ERR not_raised"
     expect field(send("a", "WAIT 11"), "ringing") == "1"
 
     record = send("a", "WARM")
-    expect send("a", "ACK {each("food_warm", "ALL")}") == "OK"
+    send_all("ACK {each("food_warm", "ALL")}")
     expect send("a", "ALARMS") == "OK 1\nalarm=food_warm raised=0:30:00 active=yes acknowledged=yes"
     expect send("a", "WARM") == record
 
@@ -248,9 +216,9 @@ test "acknowledging the food's alarm leaves its warm minutes, and they go on cou
 
 test "acknowledging the door's alarm leaves the food's ringing" {
   with_server(() => {
-    for request in ["STOCK 100 70", "DOOR OPEN"] { expect send("a", request) == "OK" }
+    send_all("STOCK 100 70, DOOR OPEN")
     expect field(send("a", "WAIT 30"), "ringing") == "2"
-    expect send("a", "ACK door_open") == "OK"
+    send_all("ACK door_open")
     expect send("a", "ALARMS")
       == [
         "OK 2",
@@ -262,19 +230,18 @@ test "acknowledging the door's alarm leaves the food's ringing" {
 
 test "no warm minute is lost when some clients acknowledge while others wait" {
   with_server(() => {
-    expect send("a", "STOCK 100 70") == "OK"
-    requests = ["WAIT 30", "ACK ALL", "WAIT 30", "ACK food_warm"]
-    _ = simulate(only: [], () => tasks.map_index(4, i => send("client-{i}", requests[i])))
+    send_all("STOCK 100 70")
+    _ = send_at_once("WAIT 30, ACK ALL, WAIT 30, ACK food_warm")
     expect field(send("a", "STATUS"), "warm_minutes") == "60"
   })
 }
 
 test "the diagnosis says when it has no gauges yet, and then ranks the causes" {
   with_server(() => {
-    expect send("a", "PLANT low_refrigerant") == "OK"
+    send_all("PLANT low_refrigerant")
     expect send("a", "DIAGNOSE") == "OK 1\ngauges_read=never gasket_read=never"
 
-    _ = send("a", "WAIT 30")
+    send_all("WAIT 30")
     reply = send("a", "DIAGNOSE")
     lines = reply.lines()
     expect lines[..2] == ["OK 3", "gauges_read=0:29:59 gasket_read=never"]
@@ -285,24 +252,21 @@ test "the diagnosis says when it has no gauges yet, and then ranks the causes" {
 
 test "a cause that's judged late is listed first if it scores best" {
   with_server(() => {
-    expect send("a", "PLANT dirty_condenser") == "OK"
-    _ = send("a", "WAIT 30")
-    reply = send("a", "DIAGNOSE")
-    causes = reply.lines()[2..].map(line => field(line, "cause"))
-    expect causes == ["dirty_condenser", "dead_condenser_fan"]
+    send_all("PLANT dirty_condenser, WAIT 30")
+    expect listed_causes() == ["dirty_condenser", "dead_condenser_fan"]
   })
 }
 
 test "once a fault has shown, what's planted makes no difference to the diagnosis" {
   fault = each(Fault.all)
   with_server(() => {
-    for request in ["PLANT {fault.name}", "DEFROST", "WAIT 180"] { _ = send("a", request) }
+    send_all("PLANT {fault.name}, DEFROST, WAIT 180")
     reply = send("a", "DIAGNOSE")
     expect field(reply, "cause") == fault.name
 
     for verb in ["REPAIR", "PLANT"] {
       for other in Fault.all {
-        expect send("a", "{verb} {other.name}") == "OK"
+        send_all("{verb} {other.name}")
         expect send("a", "DIAGNOSE") == reply
       }
     }
@@ -363,21 +327,9 @@ test "a shutdown doesn't wait for an idle client, or for the clock" {
 
 // ## The logbook
 
-// The lines of a listing, after its count.
-fn listed_by(request: Str) -> List<Text> {
-  reply = send("a", request)
-  lines = reply.lines()
-  expect lines[0] == "OK {lines.size - 1}"
-  lines[1..].map(line => "{line}")
-}
-
-fn send_all(requests: [Str]) {
-  for request in requests { expect send("a", request).starts_with("OK") }
-}
-
 test "only a command that really moves the door is an event" {
   with_server(() => {
-    send_all(["DOOR CLOSE", "DOOR OPEN", "DOOR OPEN", "WAIT 2", "DOOR CLOSE", "DOOR CLOSE"])
+    send_all("DOOR CLOSE, DOOR OPEN, DOOR OPEN, WAIT 2, DOOR CLOSE, DOOR CLOSE")
     expect listed_by("EVENTS")
       == ["number=1 time=0:00:00 event=door_opened", "number=2 time=0:02:00 event=door_closed"]
     expect listed_by("EVENTS 1") == ["number=2 time=0:02:00 event=door_closed"]
@@ -387,16 +339,14 @@ test "only a command that really moves the door is an event" {
 
 test "when clients open the door at once, it's logged once" {
   with_server(() => {
-    _ = simulate(only: [], () => tasks.map_index(3, i => send("client-{i}", "DOOR OPEN")))
+    _ = send_at_once("DOOR OPEN, DOOR OPEN, DOOR OPEN")
     expect listed_by("EVENTS") == ["number=1 time=0:00:00 event=door_opened"]
   })
 }
 
 test "each defrost's events agree with DEFROSTS" {
   with_server(() => {
-    send_all([
-      "WAIT 5", "PLANT dead_heater", "DEFROST", "WAIT 31", "REPAIR dead_heater", "WAIT 1440",
-    ])
+    send_all("WAIT 5, PLANT dead_heater, DEFROST, WAIT 31, REPAIR dead_heater, WAIT 1440")
     var expected = List<Text>()
     for line in listed_by("DEFROSTS") {
       ended = seconds_in(field(line, "ended"))
@@ -414,9 +364,9 @@ test "each defrost's events agree with DEFROSTS" {
 
 test "an alarm is logged each time that it begins or ends, whether it's listed or acknowledged" {
   with_server(() => {
-    send_all(["DOOR OPEN", "WAIT 10", "DOOR CLOSE", "WAIT 1", "DOOR OPEN", "WAIT 10"])
+    send_all("DOOR OPEN, WAIT 10, DOOR CLOSE, WAIT 1, DOOR OPEN, WAIT 10")
     expect field(send("a", "ALARMS"), "raised") == "0:10:00"
-    send_all(["ACK door_open", "ACK door_open", "DOOR CLOSE", "WAIT 1"])
+    send_all("ACK door_open, ACK door_open, DOOR CLOSE, WAIT 1")
     expect listed_by("EVENTS").filter(line => line.contains("alarm=")) == [
       "number=2 time=0:10:00 event=alarm_began alarm=door_open",
       "number=4 time=0:10:01 event=alarm_ended alarm=door_open",
@@ -429,7 +379,7 @@ test "an alarm is logged each time that it begins or ends, whether it's listed o
 
 test "alarms that begin in the same second are logged in README.md's order" {
   with_server(() => {
-    send_all(["STOCK 100 70", "WAIT 20", "DOOR OPEN", "WAIT 10"])
+    send_all("STOCK 100 70, WAIT 20, DOOR OPEN, WAIT 10")
     expect listed_by("EVENTS 1") == [
       "number=2 time=0:30:00 event=alarm_began alarm=food_warm",
       "number=3 time=0:30:00 event=alarm_began alarm=door_open",
@@ -439,9 +389,7 @@ test "alarms that begin in the same second are logged in README.md's order" {
 
 test "ACK ALL logs the alarms in the order of ALARMS, even one whose trouble is over" {
   with_server(() => {
-    send_all([
-      "STOCK 100 70", "DOOR OPEN", "WAIT 10", "DOOR CLOSE", "WAIT 20", "ACK ALL", "ACK ALL",
-    ])
+    send_all("STOCK 100 70, DOOR OPEN, WAIT 10, DOOR CLOSE, WAIT 20, ACK ALL, ACK ALL")
     expect listed_by("EVENTS 5") == [
       "number=6 time=0:30:00 event=acknowledged alarm=door_open",
       "number=7 time=0:30:00 event=acknowledged alarm=food_warm",
@@ -451,7 +399,7 @@ test "ACK ALL logs the alarms in the order of ALARMS, even one whose trouble is 
 
 test "PLANT, REPAIR, STOCK and refused requests add no event" {
   with_server(() => {
-    send_all(["PLANT dead_heater", "REPAIR dead_heater", "STOCK 2000 40", "DEFROST", "WAIT 1"])
+    send_all("PLANT dead_heater, REPAIR dead_heater, STOCK 2000 40, DEFROST, WAIT 1")
     for request in ["DEFROST", "STOCK 1 40", "ACK door_open", "DOOR AJAR"] {
       expect send("a", request).starts_with("ERR")
     }
@@ -463,7 +411,7 @@ test "PLANT, REPAIR, STOCK and refused requests add no event" {
 
 test "a pressure trip's gauges are in the trend, though the run never settled" {
   with_server(() => {
-    send_all(["PLANT low_refrigerant", "PLANT restricted_drier", "WAIT 4"])
+    send_all("PLANT low_refrigerant, PLANT restricted_drier, WAIT 4")
     read_at = seconds_in(field(send("a", "DIAGNOSE"), "gauges_read"))
     rows = listed_by("TREND 1 500").filter(row => field(row, "head") != "none")
     expect rows.map(row => seconds_in(field(row, "from"))) == [read_at / 60 * 60]
@@ -478,7 +426,7 @@ test "a period's cause is from the end of its last second, whatever is done afte
     expect field(before, "cause") == "none"
 
     (request, cause) = each(("DOOR OPEN", "door_open"), ("STOCK 400 70", "warm_stock"))
-    send_all([request])
+    send_all(request)
     expect field(send("a", "DIAGNOSE"), "cause") == cause
     expect send("a", "TREND 10 1") == before
 
@@ -491,17 +439,14 @@ test "the logbook is the same whether time passes by WAIT or by the clock" {
   var logbooks = List<Text>()
   for speed in ["0", "45"] {
     at_speed(speed, () => {
-      send_all(["PLANT low_refrigerant", "DOOR OPEN", "STOCK 400 70", "DEFROST"])
-      if speed == "0" { send_all(["WAIT 45"]) } else { wait(60.5s) }
+      send_all("PLANT low_refrigerant, DOOR OPEN, STOCK 400 70, DEFROST")
+      if speed == "0" { send_all("WAIT 45") } else { wait(60.5s) }
       logbooks.push("{send("a", "TREND 1 500")}\n{send("a", "EVENTS")}")
     })
   }
 
   expect logbooks[0] == logbooks[1] and logbooks[0].starts_with("OK 45\n")
 }
-
-// Whether the line has each of these runs of `name=value` pairs.
-fn has_pairs(line: Str, runs: [Str]) -> Bool { runs.all(pairs => " {line} ".contains(" {pairs} ")) }
 
 fn check_empty_logbook() {
   for request in ["TREND 60 24", "EVENTS", "EVENTS 0"] { expect send("a", request) == "OK 0" }
@@ -515,7 +460,7 @@ fn check_empty_logbook() {
 }
 
 fn check_open_door() {
-  send_all(["DOOR OPEN", "DOOR OPEN", "WAIT 12", "ACK ALL", "ACK ALL", "DOOR CLOSE", "WAIT 13"])
+  send_all("DOOR OPEN, DOOR OPEN, WAIT 12, ACK ALL, ACK ALL, DOOR CLOSE, WAIT 13")
   expect listed_by("EVENTS") == [
     "number=1 time=0:00:00 event=door_opened",
     "number=2 time=0:10:00 event=alarm_began alarm=door_open",
@@ -533,7 +478,7 @@ fn check_open_door() {
 }
 
 fn check_defrost() {
-  send_all(["DEFROST", "WAIT 35"])
+  send_all("DEFROST, WAIT 35")
   expect listed_by("EVENTS 5") == [
     "number=6 time=0:25:00 event=defrost_started started_by=mechanic",
     "number=7 time=0:28:51 event=defrost_ended ended_by=temperature",
@@ -550,10 +495,10 @@ fn check_defrost() {
 
 fn check_warm_stock() {
   before = listed_by("TREND 60 5")
-  send_all(["STOCK 400 70"])
+  send_all("STOCK 400 70")
   expect listed_by("TREND 60 5") == before
 
-  send_all(["WAIT 60"])
+  send_all("WAIT 60")
   [hour] = listed_by("TREND 60 1") else panic("there wasn't one row")
   expect has_pairs(hour, [
     "from=1:00:00 to=2:00:00",
@@ -562,7 +507,7 @@ fn check_warm_stock() {
     "cause=warm_stock",
   ])
 
-  send_all(["ACK food_warm"])
+  send_all("ACK food_warm")
   expect listed_by("TREND 60 1") == [hour]
   expect listed_by("EVENTS 7") == [
     "number=8 time=1:30:00 event=alarm_began alarm=food_warm",
@@ -571,10 +516,10 @@ fn check_warm_stock() {
 }
 
 fn check_low_refrigerant() {
-  send_all(["PLANT low_refrigerant"])
+  send_all("PLANT low_refrigerant")
   for request in ["EVENTS 9", "EVENTS 1000000"] { expect send("a", request) == "OK 0" }
 
-  send_all(["WAIT 1440"])
+  send_all("WAIT 1440")
   [first, second] = listed_by("TREND 1440 5") else panic("there weren't two rows")
   expect has_pairs(first, ["from=0:00:00 to=24:00:00", "warm=23:00:00"])
   expect has_pairs(second, ["from=24:00:00 to=26:00:00", "warm=2:00:00", "suction=25.6"])
@@ -583,7 +528,7 @@ fn check_low_refrigerant() {
 }
 
 fn check_aging_trend() {
-  for _ in 0..7 { send_all(["WAIT 1440"]) }
+  for _ in 0..7 { send_all("WAIT 1440") }
   hours = listed_by("TREND 60 500")
   expect hours.size == 168 and field(hours[0], "from") == "26:00:00"
 
@@ -600,7 +545,7 @@ fn numbers_listed_by(request: Str) -> List<Int> {
 
 fn check_aging_events() {
   latest = numbers_listed_by("EVENTS").last() else panic("there was no event")
-  for _ in 0..2_500 { send_all(["DOOR OPEN", "DOOR CLOSE"]) }
+  for _ in 0..2_500 { send_all("DOOR OPEN, DOOR CLOSE") }
   expect numbers_listed_by("EVENTS 0") == List.filled_by(200, i => latest + 1 + i)
   expect numbers_listed_by("EVENTS") == List.filled_by(200, i => latest + 4_801 + i)
 }
@@ -619,16 +564,8 @@ test "the logbook tells the story of eight days, and then its oldest entries age
 
 // ## The fans' setting
 
-// The statuses after each of that many minutes.
-fn poll(minutes: Size) -> List<Text> { List.filled_by(minutes, _ => send("a", "WAIT 1")) }
-
 // The different ways in which those statuses were switched.
-fn stages_in(statuses: [Text]) -> Set<Text> { Set.of(statuses.map(status => switches(status))) }
-
-fn first_cause() -> Text? {
-  line = try listed_by("DIAGNOSE").get(1)
-  field(line, "cause")
-}
+fn stages_in(statuses: [Text]) -> Set<Text> { Set.of(statuses.map(switches)) }
 
 fn check_new_setting() {
   expect send("a", "FANS") == "OK setting=auto"
@@ -659,7 +596,7 @@ fn check_fans_in_cold_box() {
 }
 
 fn check_cycling_on() {
-  expect send("a", "FANS ON") == "OK"
+  send_all("FANS ON")
   statuses = List.filled_by(104, _ => {
     status = send("a", "WAIT 1")
     expect first_cause() is none
@@ -671,19 +608,19 @@ fn check_cycling_on() {
 }
 
 fn check_cycling_on_auto() {
-  expect send("a", "FANS AUTO") == "OK"
+  send_all("FANS AUTO")
   expect send("a", "FANS") == "OK setting=auto"
   expect stages_in(poll(60)) == Set.of(["cooling on on off", "idle off off off"])
 }
 
 fn check_dead_fans() {
-  send_all(["FANS ON", "PLANT dead_condenser_fan"])
+  send_all("FANS ON, PLANT dead_condenser_fan")
   statuses = poll(30)
   expect statuses.all(status => field(status, "fans") == "on")
   expect stages_in(statuses).has("high_pressure off on off")
   expect first_cause() == "dead_condenser_fan"
 
-  send_all(["REPAIR dead_condenser_fan", "PLANT dead_evaporator_fan"])
+  send_all("REPAIR dead_condenser_fan, PLANT dead_evaporator_fan")
   expect field(send("a", "WAIT 30"), "fans") == "on"
   expect field(send("a", "GAUGES"), "evaporator_amps") == "0.0"
   expect first_cause() == "dead_evaporator_fan"
@@ -701,18 +638,18 @@ test "the fans keep running on ON and stop on AUTO, and dead fans are still foun
 
 test "it takes AUTO to find a torn gasket" {
   with_server(() => {
-    send_all(["FANS ON", "PLANT torn_gasket", "WAIT 120"])
+    send_all("FANS ON, PLANT torn_gasket, WAIT 120")
     expect first_cause() is none
 
-    send_all(["FANS AUTO", "WAIT 120"])
+    send_all("FANS AUTO, WAIT 120")
     expect first_cause() == "torn_gasket"
   })
 }
 
 test "on ON the fans stay off from a defrost until the next run has chilled the coil" {
   with_server(() => {
-    send_all(["FANS ON", "WAIT 14", "DEFROST"])
-    var stages = poll(40).map(status => switches(status))
+    send_all("FANS ON, WAIT 14, DEFROST")
+    var stages = poll(40).map(switches)
     stages.dedup()
     expect stages == [
       "defrosting off off on",
@@ -728,9 +665,8 @@ test "on ON the fans stay off from a defrost until the next run has chilled the 
 
 test "when clients set the fans at once, the fans follow the setting that they all then see" {
   with_server(() => {
-    send_all(["WAIT 15"])
-    requests = ["FANS ON", "FANS AUTO", "FANS ON"]
-    replies = simulate(only: [], () => tasks.map_index(3, i => send("client-{i}", requests[i])))
+    send_all("WAIT 15")
+    replies = send_at_once("FANS ON, FANS AUTO, FANS ON")
     expect replies == ["OK", "OK", "OK"]
 
     fans = field(send("a", "WAIT 1"), "fans")
@@ -741,26 +677,6 @@ test "when clients set the fans at once, the fans follow the setting that they a
 }
 
 // ## What the diagnosis blames
-
-// Sends requests that are separated by commas, and returns TREND's cause for each minute of them.
-fn causes_through(requests: Str) -> List<Text> {
-  var causes = List<Text>()
-  for request in requests.split_text(", ") {
-    if request.strip_prefix("WAIT ")?.to_int() is some(minutes) {
-      for done in 0..minutes by 500 {
-        rows = min(minutes - done, 500)
-        send_all(["WAIT {rows}"])
-        causes += listed_by("TREND 1 {rows}").map(row => field(row, "cause"))
-      }
-    } else {
-      send_all([request])
-    }
-  }
-
-  causes
-}
-
-fn listed_causes() -> List<Text> { listed_by("DIAGNOSE")[1..].map(line => field(line, "cause")) }
 
 // In each run, the coil gathers more frost than a sound heater can melt in 30 minutes.
 test "a sound heater isn't blamed for a defrost that times out, which is still reported" {
@@ -785,10 +701,10 @@ test "a sound heater isn't blamed for a defrost that times out, which is still r
 
 test "a mended heater is cleared by its next defrost, though the ice outlasts that" {
   with_server(() => {
-    send_all(["PLANT dead_heater", "WAIT 1440", "WAIT 1440", "WAIT 1440"])
+    send_all("PLANT dead_heater, WAIT 1440, WAIT 1440, WAIT 1440")
     expect listed_by("DIAGNOSE")[1].starts_with("cause=dead_heater score=100 ")
 
-    send_all(["REPAIR dead_heater", "WAIT 180"])
+    send_all("REPAIR dead_heater, WAIT 180")
     expect listed_causes() == ["iced_coil"]
   })
 }
@@ -801,8 +717,7 @@ fn repeats() -> List<Text> {
 
 test "food that's still warm four hours after the ACK that silenced it rings again, each time" {
   with_server(() => {
-    send_all(["STOCK 2000 70", "WAIT 30", "ACK ALL", "PLANT dead_evaporator_fan"])
-    send_all(["WAIT 100", "ACK food_warm"])
+    send_all("STOCK 2000 70, WAIT 30, ACK ALL, PLANT dead_evaporator_fan, WAIT 100, ACK food_warm")
     expect has_pairs(send("a", "WAIT 139"), ["time=4:29:00", "ringing=0"])
     expect field(send("a", "WAIT 1"), "ringing") == "1"
     expect listed_by("ALARMS") == ["alarm=food_warm raised=0:30:00 active=yes acknowledged=no"]
@@ -810,7 +725,7 @@ test "food that's still warm four hours after the ACK that silenced it rings aga
       == "number=5 time=4:30:00 event=alarm_repeated alarm=food_warm"
 
     expect field(send("a", "WAIT 600"), "ringing") == "1"
-    send_all(["ACK ALL"])
+    send_all("ACK ALL")
     expect field(send("a", "WAIT 239"), "ringing") == "0"
     expect has_pairs(send("a", "WAIT 1"), ["warm_minutes=1110 ringing=1"])
     expect repeats().map(line => field(line, "time")) == ["4:30:00", "18:30:00"]
@@ -819,7 +734,7 @@ test "food that's still warm four hours after the ACK that silenced it rings aga
 
 test "food that cools within the four hours doesn't ring again" {
   with_server(() => {
-    send_all(["STOCK 200 50", "WAIT 30", "ACK ALL"])
+    send_all("STOCK 200 50, WAIT 30, ACK ALL")
     expect field(send("a", "WAIT 300"), "ringing") == "0"
     expect send("a", "ALARMS") == "OK 0" and repeats().is_empty()
   })
@@ -827,7 +742,7 @@ test "food that cools within the four hours doesn't ring again" {
 
 test "the door's alarm doesn't ring again" {
   with_server(() => {
-    send_all(["DOOR OPEN", "WAIT 10", "ACK door_open", "WAIT 300"])
+    send_all("DOOR OPEN, WAIT 10, ACK door_open, WAIT 300")
     expect listed_by("ALARMS").has("alarm=door_open raised=0:10:00 active=yes acknowledged=yes")
   })
 }
@@ -837,10 +752,10 @@ test "the door's alarm doesn't ring again" {
 test "a torn gasket stays first while a large cold delivery settles, and is cleared once it's mended" {
   delivery = each("2000 35", "2000 33", "2000 37", "1000 34")
   with_server(() => {
-    send_all(["PLANT torn_gasket", "WAIT 120", "STOCK {delivery}"])
+    send_all("PLANT torn_gasket, WAIT 120, STOCK {delivery}")
     expect causes_through("WAIT 1440") == List<Text>.filled(1_440, "torn_gasket")
 
-    send_all(["REPAIR torn_gasket", "WAIT 180"])
+    send_all("REPAIR torn_gasket, WAIT 180")
     expect listed_causes().is_empty()
   })
 }
@@ -865,7 +780,7 @@ test "a sound gasket isn't blamed for the last of a large delivery's heat" {
 
 test "a small delivery doesn't hold up the gasket's verdict" {
   with_server(() => {
-    send_all(["PLANT torn_gasket", "STOCK 100 45", "WAIT 720"])
+    send_all("PLANT torn_gasket, STOCK 100 45, WAIT 720")
     expect first_cause() == "torn_gasket"
   })
 }
@@ -876,16 +791,16 @@ test "the diagnosis says when the gasket was last judged, which ON holds up unti
   with_server(() => {
     expect send("a", "DIAGNOSE") == "OK 1\ngauges_read=never gasket_read=never"
 
-    send_all(["PLANT torn_gasket", "WAIT 120"])
+    send_all("PLANT torn_gasket, WAIT 120")
     found = listed_by("DIAGNOSE")
     expect found[0] == "gauges_read=1:59:59 gasket_read=1:44:49"
     expect has_pairs(found[1], ["cause=torn_gasket", "seen=1:44:49"])
 
-    send_all(["FANS ON", "REPAIR torn_gasket", "WAIT 1440"])
+    send_all("FANS ON, REPAIR torn_gasket, WAIT 1440")
     expect field(send("a", "DIAGNOSE"), "gasket_read") == "1:44:49"
     expect listed_causes() == ["torn_gasket"]
 
-    send_all(["FANS AUTO", "WAIT 120"])
+    send_all("FANS AUTO, WAIT 120")
     expect seconds_in(field(send("a", "DIAGNOSE"), "gasket_read")) > 26 * 3_600
     expect listed_causes().is_empty()
   })
@@ -893,8 +808,8 @@ test "the diagnosis says when the gasket was last judged, which ON holds up unti
 
 test "with a busy door, the diagnosis says that the gasket has never been judged" {
   with_server(() => {
-    send_all(["PLANT torn_gasket"])
-    for _ in 0..180 { send_all(["DOOR OPEN", "WAIT 1", "DOOR CLOSE", "WAIT 7"]) }
+    send_all("PLANT torn_gasket")
+    for _ in 0..180 { send_all("DOOR OPEN, WAIT 1, DOOR CLOSE, WAIT 7") }
     expect field(send("a", "DIAGNOSE"), "gasket_read") == "never"
   })
 }
