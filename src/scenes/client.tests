@@ -37,6 +37,10 @@ pub fn listed_by(request: Str) -> List<Text> {
 // The statuses after each of that many minutes.
 pub fn poll(minutes: Size) -> List<Text> { List.filled_by(minutes, _ => send("a", "WAIT 1")) }
 
+// A long scene is told in stages, and each needs the cooler as the one before it left it. So each
+// begins with this, which fails at once if a stage has been moved, dropped or made longer.
+pub fn continue_from(time: Str) { expect field(send("a", "STATUS"), "time") == time }
+
 // ## Reading a reply
 
 // The value of `name=value` in a reply.

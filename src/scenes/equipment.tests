@@ -1,7 +1,9 @@
 // The box and its equipment, as a client sees and works them.
 import server/scenarios
 import /src/main { with_server }
-import ./client { field, first_cause, has_pairs, listed_by, poll, send, send_all, send_at_once }
+import ./client {
+  continue_from, field, first_cause, has_pairs, listed_by, poll, send, send_all, send_at_once,
+}
 
 with scenarios
 
@@ -160,17 +162,18 @@ test "when clients set the fans at once, the fans follow the setting that they a
   })
 }
 
+// The stages share one cooler, and each needs it as the one before left it.
 test "the fans keep running on ON and stop on AUTO, and dead fans are still found" {
   with_server(() => {
-    check_new_setting()
-    check_fans_in_cold_box()
-    check_cycling_on()
-    check_cycling_on_auto()
-    check_dead_fans()
+    first_the_setting_is_auto()
+    then_on_starts_the_fans_in_a_cold_box()
+    then_they_run_through_every_cycle()
+    then_auto_stops_them_with_the_compressor()
+    then_dead_fans_are_still_found()
   })
 }
 
-fn check_new_setting() {
+fn first_the_setting_is_auto() {
   expect send("a", "FANS") == "OK setting=auto"
   for request in ["FANS OFF", "FANS ON 5"] {
     expect send("a", request) == "ERR usage FANS [ON|AUTO]"
@@ -179,7 +182,8 @@ fn check_new_setting() {
   expect listed_by("HELP").has("FANS [ON|AUTO]")
 }
 
-fn check_fans_in_cold_box() {
+fn then_on_starts_the_fans_in_a_cold_box() {
+  continue_from("0:00:00")
   idle = send("a", "WAIT 15")
   expect has_pairs(idle, ["mode=idle", "compressor=off fans=off", "defrost_in=3:46:26"])
   expect field(send("a", "GAUGES"), "evaporator_amps") == "0.0"
@@ -198,7 +202,9 @@ fn check_fans_in_cold_box() {
   expect has_pairs(send("a", "TREND 1 1"), ["run=0:00:00", "starts=0"])
 }
 
-fn check_cycling_on() {
+// The setting is ON already, and sending it again changes nothing.
+fn then_they_run_through_every_cycle() {
+  continue_from("0:16:00")
   send_all("FANS ON")
   statuses = List.filled_by(104, _ => {
     status = send("a", "WAIT 1")
@@ -210,13 +216,15 @@ fn check_cycling_on() {
   expect send("a", "EVENTS") == "OK 0"
 }
 
-fn check_cycling_on_auto() {
+fn then_auto_stops_them_with_the_compressor() {
+  continue_from("2:00:00")
   send_all("FANS AUTO")
   expect send("a", "FANS") == "OK setting=auto"
   expect stages_in(poll(60)) == Set.of(["cooling on on off", "idle off off off"])
 }
 
-fn check_dead_fans() {
+fn then_dead_fans_are_still_found() {
+  continue_from("3:00:00")
   send_all("FANS ON, PLANT dead_condenser_fan")
   statuses = poll(30)
   expect statuses.all(status => field(status, "fans") == "on")

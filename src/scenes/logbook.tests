@@ -1,7 +1,9 @@
 // What EVENTS and TREND tell a client.
 import server/scenarios { wait }
 import /src/main { at_speed, with_server }
-import ./client { field, has_pairs, listed_by, seconds_in, send, send_all, send_at_once }
+import ./client {
+  continue_from, field, has_pairs, listed_by, seconds_in, send, send_all, send_at_once,
+}
 
 with scenarios
 
@@ -132,19 +134,20 @@ test "the logbook is the same whether time passes by WAIT or by the clock" {
   expect logbooks[0] == logbooks[1] and logbooks[0].starts_with("OK 45\n")
 }
 
+// The stages share one cooler, and each needs it as the one before left it.
 test "the logbook tells the story of eight days, and then its oldest entries age out" {
   with_server(() => {
-    check_empty_logbook()
-    check_open_door()
-    check_defrost()
-    check_warm_stock()
-    check_low_refrigerant()
-    check_aging_trend()
-    check_aging_events()
+    first_the_logbook_is_empty()
+    then_the_door_is_left_open()
+    then_the_coil_is_defrosted()
+    then_warm_stock_comes()
+    then_the_refrigerant_leaks()
+    then_the_trend_ages_out()
+    then_the_events_age_out()
   })
 }
 
-fn check_empty_logbook() {
+fn first_the_logbook_is_empty() {
   for request in ["TREND 60 24", "EVENTS", "EVENTS 0"] { expect send("a", request) == "OK 0" }
   for request in ["TREND", "TREND 60", "TREND 0 5", "TREND 1441 5", "TREND 60 501"] {
     expect send("a", request) == "ERR usage TREND minutes (1 to 1440) rows (1 to 500)"
@@ -155,7 +158,8 @@ fn check_empty_logbook() {
   }
 }
 
-fn check_open_door() {
+fn then_the_door_is_left_open() {
+  continue_from("0:00:00")
   send_all("DOOR OPEN, DOOR OPEN, WAIT 12, ACK ALL, ACK ALL, DOOR CLOSE, WAIT 13")
   expect listed_by("EVENTS") == [
     "number=1 time=0:00:00 event=door_opened",
@@ -173,7 +177,9 @@ fn check_open_door() {
   expect listed_by("TREND 10 1") == [third]
 }
 
-fn check_defrost() {
+// The hour's row counts the door's 12 minutes too, and the events go on from the door's five.
+fn then_the_coil_is_defrosted() {
+  continue_from("0:25:00")
   send_all("DEFROST, WAIT 35")
   expect listed_by("EVENTS 5") == [
     "number=6 time=0:25:00 event=defrost_started started_by=mechanic",
@@ -189,7 +195,8 @@ fn check_defrost() {
   expect has_pairs(idle, ["suction=none head=none superheat=none subcooling=none"])
 }
 
-fn check_warm_stock() {
+fn then_warm_stock_comes() {
+  continue_from("1:00:00")
   before = listed_by("TREND 60 5")
   send_all("STOCK 400 70")
   expect listed_by("TREND 60 5") == before
@@ -211,7 +218,9 @@ fn check_warm_stock() {
   ]
 }
 
-fn check_low_refrigerant() {
+// The stock is still warm, so there's no break in the warm time, and no new alarm.
+fn then_the_refrigerant_leaks() {
+  continue_from("2:00:00")
   send_all("PLANT low_refrigerant")
   for request in ["EVENTS 9", "EVENTS 1000000"] { expect send("a", request) == "OK 0" }
 
@@ -223,7 +232,9 @@ fn check_low_refrigerant() {
   expect field(send("a", "WARM"), "warm_minutes") == "1500"
 }
 
-fn check_aging_trend() {
+// The leak isn't mended, so every minute of the week is warm.
+fn then_the_trend_ages_out() {
+  continue_from("26:00:00")
   for _ in 0..7 { send_all("WAIT 1440") }
   hours = listed_by("TREND 60 500")
   expect hours.size == 168 and field(hours[0], "from") == "26:00:00"
@@ -235,7 +246,8 @@ fn check_aging_trend() {
   expect field(send("a", "EVENTS 0"), "number") == "1"
 }
 
-fn check_aging_events() {
+fn then_the_events_age_out() {
+  continue_from("194:00:00")
   latest = numbers_listed_by("EVENTS").last() else panic("there was no event")
   for _ in 0..2_500 { send_all("DOOR OPEN, DOOR CLOSE") }
   expect numbers_listed_by("EVENTS 0") == List.filled_by(200, i => latest + 1 + i)
