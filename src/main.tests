@@ -68,6 +68,14 @@ test "a wrong argument or a blank line leaves the connection open" {
   })
 }
 
+test "a word too many is refused, and a number may have a plus sign or leading zeros" {
+  with_server(() => {
+    expect send("a", "STATUS now") == "ERR usage STATUS"
+    expect field(send("a", "WAIT +5"), "time") == "0:05:00"
+    expect field(send("a", "WAIT 005"), "time") == "0:10:00"
+  })
+}
+
 test "a line that isn't a command closes the connection, and the lines after it aren't run" {
   with_server(() => {
     reply = write_bytes("stranger", "HELLO\nWAIT 5\n", 1s)

@@ -83,6 +83,19 @@ test "acknowledging the door's alarm leaves the food's ringing" {
   })
 }
 
+test "an alarm whose trouble is over is listed until its ACK, and is raised anew the next time" {
+  with_server(() => {
+    send_all("PLANT dead_condenser_fan, WAIT 15")
+    expect listed_by("ALARMS") == ["alarm=high_pressure raised=0:06:17 active=no acknowledged=no"]
+
+    send_all("ACK high_pressure")
+    expect send("a", "ALARMS") == "OK 0"
+
+    send_all("WAIT 10")
+    expect listed_by("ALARMS") == ["alarm=high_pressure raised=0:17:37 active=yes acknowledged=no"]
+  })
+}
+
 // ## Ringing again
 
 fn repeats() -> List<Text> {
@@ -111,6 +124,18 @@ test "food that cools within the four hours doesn't ring again" {
     send_all("STOCK 200 50, WAIT 30, ACK ALL")
     expect field(send("a", "WAIT 300"), "ringing") == "0"
     expect send("a", "ALARMS") == "OK 0" and repeats().is_empty()
+  })
+}
+
+test "food that rang again and then cooled needs one more ACK, and its record stays" {
+  with_server(() => {
+    send_all("STOCK 100 70, WAIT 30, ACK ALL, WAIT 600")
+    expect listed_by("ALARMS") == ["alarm=food_warm raised=0:30:00 active=no acknowledged=no"]
+
+    send_all("ACK food_warm")
+    expect send("a", "ACK food_warm") == "ERR not_raised"
+    expect listed_by("WARM")
+      == ["warm_minutes=358", "started=0:00:00 lasted=5:57:32 peak=70.0 ongoing=no"]
   })
 }
 

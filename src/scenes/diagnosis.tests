@@ -50,6 +50,19 @@ test "once a fault has shown, what's planted makes no difference to the diagnosi
 
 // ## The heater
 
+test "a dead heater scores 65 as soon as it's switched on, and 100 once its defrost has timed out" {
+  with_server(() => {
+    send_all("PLANT dead_heater, DEFROST, WAIT 1")
+    expect listed_by("DIAGNOSE")[1..]
+      == ["cause=dead_heater score=65 seen=0:00:59 why=heater at 0.0 A"]
+
+    send_all("WAIT 30")
+    expect listed_by("DIAGNOSE")[1..] == [
+      "cause=dead_heater score=100 seen=0:30:00 why=heater at 0.0 A, last defrost ran out of time",
+    ]
+  })
+}
+
 // In each run, the coil gathers more frost than a sound heater can melt in 30 minutes.
 test "a sound heater isn't blamed for a defrost that times out, which is still reported" {
   (start, hours, each_hour): (Str, Int, Str) = each(
@@ -153,5 +166,24 @@ test "a small delivery doesn't hold up the gasket's verdict" {
   with_server(() => {
     send_all("PLANT torn_gasket, STOCK 100 45, WAIT 720")
     expect first_cause() == "torn_gasket"
+  })
+}
+
+// README.md gives this as a limit of the diagnosis.
+test "a very cold delivery of 500 pounds can hide a torn gasket for a while" {
+  with_server(() => {
+    send_all("PLANT torn_gasket, WAIT 253, STOCK 500 33, WAIT 60")
+    expect listed_by("DIAGNOSE") == ["gauges_read=5:12:59 gasket_read=4:26:10"]
+
+    send_all("WAIT 120")
+    [_, only] = listed_by("DIAGNOSE") else panic("there wasn't one cause")
+    expect has_pairs(only, ["cause=torn_gasket score=62"])
+  })
+}
+
+test "with one pound more, that delivery never hides it" {
+  with_server(() => {
+    send_all("PLANT torn_gasket, WAIT 253, STOCK 501 33")
+    expect causes_through("WAIT 180") == List<Text>.filled(180, "torn_gasket")
   })
 }

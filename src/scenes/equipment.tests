@@ -114,6 +114,17 @@ test "a defrost goes through its modes, and is logged" {
   })
 }
 
+test "asking twice before the clock moves gives one defrost" {
+  with_server(() => {
+    send_all("DEFROST, DEFROST")
+    expect has_pairs(send("a", "STATUS"), ["mode=idle", "heater=off", "defrost_in=0:00:00"])
+
+    send_all("WAIT 60")
+    expect listed_by("DEFROSTS")
+      == ["ended=0:03:08 started_by=mechanic took=0:03:08 ended_by=temperature next_after=4:00:00"]
+  })
+}
+
 test "a defrost that times out is logged so, and the next one comes after two hours of running" {
   with_server(() => {
     expect field(send("a", "STATUS"), "defrost_in") == "4:00:00"
