@@ -1,6 +1,6 @@
 test "an alarm outlasts its trouble until it's acknowledged" {
   var alarms = Alarms.new()
-  for now, is_active in [false, true, true, false] { alarms.update(:door_open, is_active, now) }
+  for now, is_active in [false, true, true, false] { _ = alarms.update(:door_open, is_active, now) }
   expect alarms.raised == [Raised { alarm: :door_open, at: 1, is_active: false }]
 
   alarms.acknowledge(:door_open, 4)
@@ -10,29 +10,29 @@ test "an alarm outlasts its trouble until it's acknowledged" {
 
 test "an acknowledged alarm stays listed while its trouble lasts, and rings anew the next time" {
   var alarms = Alarms.new()
-  alarms.update(:food_warm, true, 0)
+  _ = alarms.update(:food_warm, true, 0)
   alarms.acknowledge_all(0)
-  alarms.update(:food_warm, true, 1)
+  _ = alarms.update(:food_warm, true, 1)
   expect alarms.raised == [Raised { alarm: :food_warm, at: 0, acknowledged_at: 0 }]
 
-  alarms.update(:food_warm, false, 2)
+  _ = alarms.update(:food_warm, false, 2)
   expect alarms.raised.is_empty()
 
-  alarms.update(:food_warm, true, 3)
+  _ = alarms.update(:food_warm, true, 3)
   expect alarms.raised == [Raised { alarm: :food_warm, at: 3 }]
 }
 
 test "acknowledging one alarm leaves the others ringing" {
   var alarms = Alarms.new()
-  alarms.update(:food_warm, true, 0)
-  alarms.update(:door_open, true, 0)
+  _ = alarms.update(:food_warm, true, 0)
+  _ = alarms.update(:door_open, true, 0)
   alarms.acknowledge(:door_open, 1)
   expect alarms.raised.map(raised => raised.acknowledged_at) == [none, some(1)]
 }
 
-type Event = trouble(Alarm, is_active: Bool) | ack(Alarm) | ack_all
+type Happening = trouble(Alarm, is_active: Bool) | ack(Alarm) | ack_all
 
-// One alarm's lamp and bell, written from NOTES.md.
+// One alarm's lamp and bell, written from the rules' words.
 type Lamp { since: Int? = none, is_lit: Bool = false, is_ringing: Bool = false, last_rang: Int = 0 }
 
 fn Lamp.see(edit self, is_active: Bool, now: Int) {
@@ -44,21 +44,26 @@ fn Lamp.see(edit self, is_active: Bool, now: Int) {
   @is_lit = is_active
 }
 
-// The events are an hour apart.
+// The happenings are an hour apart.
 test "each alarm rings from its trouble until its ACK, and the food's again, whatever the others do" (
-  events: List<Event>,
+  happenings: List<Happening>,
 ) {
   var alarms = Alarms.new(), lamps = Alarm.all.map(_ => Lamp {})
-  for hour, event in events {
+  for hour, happening in happenings {
     now = hour * 3_600
     for edit lamp in lamps {
       if lamp.is_ringing { lamp.last_rang = now }
     }
 
-    match event {
+    match happening {
       :trouble(alarm, is_active) => {
-        alarms.update(alarm, is_active, now)
-        lamps[Int(alarm)].see(is_active, now)
+        edit lamp = lamps[Int(alarm)]
+        was_lit = lamp.is_lit
+        lamp.see(is_active, now)
+        if is_active != was_lit {
+          expect alarms.update(alarm, is_active, now)
+            == if is_active { :alarm_began(alarm) } else { :alarm_ended(alarm) }
+        }
       }
       :ack(alarm) => {
         edit lamp = lamps[Int(alarm)]
@@ -82,7 +87,8 @@ test "each alarm rings from its trouble until its ACK, and the food's again, wha
       is_quiet = lamp.is_lit and not lamp.is_ringing
       is_due = alarm is :food_warm and is_quiet and now == lamp.last_rang + 4 * 3_600
       if is_due { lamp.is_ringing = true }
-      expect alarms.repeat_if_due(alarm, now) == is_due
+      expect alarms.update(alarm, lamp.is_lit, now)
+        == if is_due { some(Event.alarm_repeated(alarm)) } else { none }
 
       if lamp.since is some(at) and (lamp.is_lit or lamp.is_ringing) {
         expected.push(Raised {

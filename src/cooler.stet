@@ -2,7 +2,7 @@
 part honesty
 
 import shared_state { Visitor }
-import ./alarms { Alarm, Alarms, NotRaised }
+import ./alarms { Alarm, Alarms, Conditions, NotRaised }
 import ./commands
 import ./controller { Controller, FanSetting }
 import ./defrost { AlreadyDefrosting }
@@ -16,13 +16,11 @@ import ./protocol { Command, Query }
 import ./queries
 import ./room { NoSpace, Pounds, StockTemperature }
 import ./schedule { Defrost, Interval }
-import ./signals { Load }
+import ./signals { Load, Sensors }
 import ./trend { Period, PeriodMinutes, RowCount, Second, Trend }
 import ./warmth { WarmRecord }
 
 const max_logged_defrosts = 20
-const food_alarm_seconds = 30 * 60
-const door_alarm_seconds = 10 * 60
 
 pub data LoggedDefrost { ended_at: Int, defrost: Defrost, next_interval: Interval }
 
@@ -36,7 +34,6 @@ pub type Cooler {
   pub readonly evidence: Evidence = Evidence.new(),
   pub readonly trend: Trend = Trend.new(),
   pub readonly events: EventLog = EventLog.new(),
-  door_open_seconds: Int = 0,
 
   // As the latest second ended, which is before any DOOR or STOCK that has come since.
   closing_load: Load = Plant.new().load(),
@@ -259,36 +256,16 @@ fn Cooler.step(edit self) {
     cause,
   })
 
-  @door_open_seconds = if sensors.is_door_open { @door_open_seconds + 1 } else { 0 }
-  troubles = Alarm.all.filter(alarm => @has_trouble(alarm))
-  update_alarms(edit @alarms, edit @events, troubles, @seconds)
+  @alarms.step(@alarm_conditions(sensors), @seconds, edit @events)
 }
 
-fn update_alarms(edit listed: Alarms, edit log: EventLog, troubles: [Alarm], now: Int) {
-  claim alarms.is_food_heard(listed.raised, now)
-  claim alarms.has_no_new_silence(old listed.raised, listed.raised)
-  claim has_only_grown(old log.all, log.all)
-
-  for done, alarm in Alarm.all {
-    invariant done == 0 or alarms.is_food_heard(listed.raised, now)
-
-    is_active = troubles.has(alarm)
-    if is_active != listed.is_active(alarm) {
-      log.add(now, if is_active { :alarm_began(alarm) } else { :alarm_ended(alarm) })
-    }
-
-    listed.update(alarm, is_active, now)
-    if listed.repeat_if_due(alarm, now) { log.add(now, :alarm_repeated(alarm)) }
-  }
-}
-
-fn Cooler.has_trouble(self, alarm: Alarm) -> Bool {
-  match alarm {
-    :food_warm => @warmth.current is some(spell) and spell.seconds >= food_alarm_seconds
-    :door_open => @door_open_seconds >= door_alarm_seconds
-    :high_pressure => @controller.is_head_high
-    :low_pressure => @controller.is_suction_low
-    :defrost_timeout => @defrosts.last() is some(latest) and latest.defrost.ending is :time_limit
+fn Cooler.alarm_conditions(self, sensors: Sensors) -> Conditions {
+  Conditions {
+    warm_seconds: @warmth.current?.seconds else 0,
+    is_door_open: sensors.is_door_open,
+    is_head_high: @controller.is_head_high,
+    is_suction_low: @controller.is_suction_low,
+    has_timed_out: @defrosts.last()?.defrost.ending == :time_limit,
   }
 }
 

@@ -1,6 +1,5 @@
 // These tests run the controller against the simulated plant.
 import ./faults { Fault }
-import ./signals { Sensors }
 
 const minute = 60
 const hour = 3_600

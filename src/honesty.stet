@@ -45,7 +45,6 @@ pub spec fn have_logged_the_same(one: Cooler, other: Cooler) -> Bool {
     and identical(one.events, other.events)
     and one.alarms == other.alarms
     and one.warmth == other.warmth
-    and one.door_open_seconds == other.door_open_seconds
     and one.closing_load == other.closing_load
 }
 

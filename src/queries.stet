@@ -64,7 +64,7 @@ fn status(cooler: Cooler) -> List<Text> {
     "valve={Reading.units(outputs.valve)}",
     "defrost_in={clock(cooler.controller.defroster.due_in())}",
     warm_total(cooler.warmth),
-    "ringing={cooler.alarms.raised.count(raised => raised.acknowledged_at is none)}",
+    "ringing={cooler.alarms.ringing().size}",
   ]
 }
 
