@@ -1,7 +1,7 @@
 // An alarm is listed from when its trouble begins until that has ended and somebody has
 // acknowledged it. So a trouble that came and went in the night is still there in the morning.
 import ./events { Event, EventLog }
-import ./history { has_only_grown }
+import ./growth { has_only_grown }
 
 const food_alarm_seconds = 30 * 60
 const door_alarm_seconds = 10 * 60

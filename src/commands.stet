@@ -2,9 +2,9 @@
 import ./alarms { has_only_silenced }
 import ./controller { with_setting }
 import ./cooler { Cooler, after_seconds }
-import ./history { has_only_grown }
 import ./protocol { Command }
 import ./queries
+import ./growth { has_only_grown }
 
 // Returns the reply.
 pub fn run(edit cooler: Cooler, command: Command) -> Text {

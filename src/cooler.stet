@@ -10,7 +10,6 @@ import ./diagnosis { Cause, Finding }
 import ./events { Event, EventLog }
 import ./evidence { Evidence, Sample }
 import ./faults { Fault }
-import ./history { has_only_grown }
 import ./plant { Plant }
 import ./protocol { Command, Query }
 import ./queries
@@ -19,6 +18,7 @@ import ./schedule { Defrost, Interval }
 import ./signals { Load, Sensors }
 import ./trend { Period, PeriodMinutes, RowCount, Second, Trend }
 import ./warmth { WarmRecord }
+import ./growth { has_only_grown }
 
 const max_logged_defrosts = 20
 

@@ -27,8 +27,3 @@ pub spec fn after_second(history: History, sensors: Sensors, outputs: Outputs) -
     is_suction_low: sensors.suction <= 5.0 or (history.is_suction_low and sensors.suction < 30.0),
   }
 }
-
-// Whether a record has only been added to.
-pub spec fn has_only_grown<T: Exact + Equal>(before: [T], after: [T]) -> Bool {
-  before.size <= after.size and after[..before.size] == before
-}

@@ -1,9 +1,9 @@
 // The logbook's trend: a week of minutes, which are put together to make longer periods.
 import shared_state { Table, Visitor }
 import ./diagnosis { Cause }
-import ./history { has_only_grown }
 import ./signals { Sensors }
 import ./units { Reading }
+import ./growth { has_only_grown }
 
 const kept_minutes = 168 * 60
 
