@@ -6,7 +6,7 @@ import ./alarms { Alarm, Alarms, Conditions, NotRaised }
 import ./commands
 import ./controller { Controller, FanSetting }
 import ./defrost { AlreadyDefrosting }
-import ./diagnosis { Cause, Finding }
+import ./diagnosis { Clues, Finding }
 import ./events { Event, EventLog }
 import ./evidence { Evidence, Sample }
 import ./faults { Fault }
@@ -15,8 +15,8 @@ import ./protocol { Command, Query }
 import ./queries
 import ./room { NoSpace, Pounds, StockTemperature }
 import ./schedule { Defrost, Interval }
-import ./signals { Load, Sensors }
-import ./trend { Period, PeriodMinutes, RowCount, Second, Trend }
+import ./signals { Sensors }
+import ./trend { Second, Trend }
 import ./warmth { WarmRecord }
 import ./growth { has_only_grown }
 
@@ -34,18 +34,13 @@ pub type Cooler {
   pub readonly evidence: Evidence = Evidence.new(),
   pub readonly trend: Trend = Trend.new(),
   pub readonly events: EventLog = EventLog.new(),
-
-  // As the latest second ended, which is before any DOOR or STOCK that has come since.
-  closing_load: Load = Plant.new().load(),
 }
   // Nothing takes time off the food's record.
   claim every method { @warmth.total_seconds >= old @warmth.total_seconds }
 
   // Nothing changes a second or an event once it's in the logbook, and only time adds to the trend.
   claim every method { has_only_grown(old @trend.all, @trend.all) }
-  claim every method except [run, step] {
-    @trend.all == old @trend.all and @closing_load == old @closing_load
-  }
+  claim every method except [run, step] { @trend.all == old @trend.all }
   claim every method { has_only_grown(old @events.all, @events.all) }
 
   // The equipment has been given just what the controller decided, and the controller's timers
@@ -84,27 +79,11 @@ pub fn Cooler.visit_tables(edit self, edit visitor: Visitor) {
 pub fn Cooler.diagnose(self) -> List<Finding> {
   claim diagnosis.is_ranked(result)
 
-  diagnosis.diagnose(@seconds, @plant.load(), @evidence, @defrosts.last()?.defrost)
+  diagnosis.diagnose(clues_at(@seconds, @plant, @evidence, @defrosts))
 }
 
-pub fn Cooler.periods(self, minutes: PeriodMinutes, rows: RowCount) -> List<Period> {
-  claim trend.are_latest_periods(result, 60 * minutes, rows, @seconds)
-  claim every period in result {
-    if period.to % 60 == 0 {
-      trend.is_true_to(period, @trend.all)
-    } else {
-      trend.is_true_to(Period { ..period, cause: @trend.all[period.to - 1].cause }, @trend.all)
-    }
-  }
-
-  var periods = @trend.periods(minutes, rows)
-
-  // An unfinished minute hasn't been given its cause yet.
-  if @seconds % 60 != 0 and edit periods.last() is some(latest) {
-    latest.cause = first_cause(@seconds, @closing_load, @evidence, @defrosts)
-  }
-
-  periods
+fn clues_at(now: Int, plant: Plant, evidence: Evidence, defrosts: [LoggedDefrost]) -> Clues {
+  Clues { now, load: plant.load(), evidence, defrost: defrosts.last()?.defrost }
 }
 
 // ## What the mechanic can do
@@ -191,15 +170,10 @@ fn Cooler.step(edit self) {
       == (@plant.history.latest.compressor and not old @plant.history.latest.compressor)
     and second.is_heating == @plant.history.latest.heater
 
-  // Its gauges and its cause are the diagnosis's.
+  // Its gauges and its clues are the diagnosis's.
   claim @trend.all.last()?.gauges
     == if @evidence.run?.at == old @seconds { some(probes) } else { none }
-  claim @trend.all.last()?.cause
-    == if @seconds % 60 == 0 {
-      first_cause(@seconds, @closing_load, @evidence, @defrosts)
-    } else {
-      none
-    }
+  claim @trend.all.last()?.clues == clues_at(@seconds, @plant, @evidence, @defrosts)
 
   // **The evidence** sees each second's true readings, with the outputs that led to them.
   claim Evidence.observe.calls.size == 1
@@ -236,14 +210,6 @@ fn Cooler.step(edit self) {
     @events.add(sample.at, :defrost_ended(defrost.ending))
   }
 
-  // A diagnosis words its reasons, which is too slow to do in every second.
-  @closing_load = @plant.load()
-  cause = if @seconds % 60 == 0 {
-    first_cause(@seconds, @closing_load, @evidence, @defrosts)
-  } else {
-    none
-  }
-
   @trend.record(Second {
     box: sensors.box,
     food: sensors.food,
@@ -253,7 +219,7 @@ fn Cooler.step(edit self) {
     is_door_open: sensors.is_door_open,
     is_warm: @warmth.current is not none,
     gauges: if @evidence.run?.at == sample.at { sensors } else { none },
-    cause,
+    clues: clues_at(@seconds, @plant, @evidence, @defrosts),
   })
 
   @alarms.step(@alarm_conditions(sensors), @seconds, edit @events)
@@ -272,8 +238,4 @@ fn Cooler.alarm_conditions(self, sensors: Sensors) -> Conditions {
 fn log_defrost(edit defrosts: List<LoggedDefrost>, logged: LoggedDefrost) {
   if defrosts.size == max_logged_defrosts { _ = defrosts.remove(0) }
   defrosts.push(logged)
-}
-
-fn first_cause(now: Int, load: Load, evidence: Evidence, defrosts: [LoggedDefrost]) -> Cause? {
-  diagnosis.diagnose(now, load, evidence, defrosts.last()?.defrost).first()?.cause
 }

@@ -26,6 +26,14 @@ pub type Cause =
   | torn_gasket
   | warm_stock
 
+// All that a diagnosis is made from.
+pub data Clues {
+  now: Int,
+  load: Load,
+  evidence: Evidence,
+  defrost: Defrost?,  // the latest one that has ended
+}
+
 // The score is out of 100, and says how well the readings fit. It isn't a probability.
 pub data Finding { cause: Cause, score: Int, seen_at: Int, reason: Text }
 
@@ -38,18 +46,19 @@ pub spec fn is_ranked(findings: [Finding]) -> Bool {
   }
 }
 
-pub fn diagnose(now: Int, load: Load, evidence: Evidence, defrost: Defrost?) -> List<Finding> {
+pub fn diagnose(clues: Clues) -> List<Finding> {
   claim is_ranked(result)
 
   // **The heater** is listed just when its latest reading shows no current, however defrosts end.
   claim result.any(each => each.cause is :dead_heater)
-    == (evidence.heating is some(latest) and latest.sensors.evaporator_amps <= 0.0)
+    == (clues.evidence.heating is some(latest) and latest.sensors.evaporator_amps <= 0.0)
 
   // **The gasket** is only listed from its latest verdict, and is dated by that.
   claim every each in result {
-    if each.cause is :torn_gasket { evidence.warm_up?.at == each.seen_at }
+    if each.cause is :torn_gasket { clues.evidence.warm_up?.at == each.seen_at }
   }
 
+  Clues { now, load, evidence, defrost } = clues
   var findings = judge_load(now, load)
   if evidence.run is some(run) {
     findings += judge_feed(run) + judge_high_side(run)
@@ -60,6 +69,8 @@ pub fn diagnose(now: Int, load: Load, evidence: Evidence, defrost: Defrost?) -> 
   if evidence.warm_up is some(warm_up) { findings.push(judge_gasket(warm_up)) }
   ranked(findings)
 }
+
+pub fn first_cause(clues: Clues) -> Cause? { diagnose(clues).first()?.cause }
 
 fn ranked(findings: [Finding]) -> List<Finding> {
   claim is_ranked(result)

@@ -45,7 +45,6 @@ pub spec fn have_logged_the_same(one: Cooler, other: Cooler) -> Bool {
     and identical(one.events, other.events)
     and one.alarms == other.alarms
     and one.warmth == other.warmth
-    and one.closing_load == other.closing_load
 }
 
 pub fn same_logbooks_give_same_replies(
@@ -76,13 +75,12 @@ pub fn same_readings_leave_same_logbooks(edit one: Cooler, edit other: Cooler) -
   prove one.evidence == other.evidence
   prove one.defrosts == other.defrosts
   prove one.warmth == other.warmth
-  prove one.closing_load == other.closing_load
 
   // The second's gauges and cause come from those memories, so the trends gain the same second.
   prove identical(one.evidence, other.evidence)
   prove identical(one.defrosts, other.defrosts)
   prove one.trend.all.last()?.gauges == other.trend.all.last()?.gauges
-  prove one.trend.all.last()?.cause == other.trend.all.last()?.cause
+  prove one.trend.all.last()?.clues == other.trend.all.last()?.clues
   prove one.trend.all.last() == other.trend.all.last()
   prove identical(one.trend, other.trend)
   prove one.alarms == other.alarms

@@ -111,7 +111,7 @@ fn compare(steps: [(Int, Command)]) -> Notes {
 
     expect notes.cooler.events.latest() == notes.events.last_items(200)
     for minutes in [1, 7, 60] {
-      expect notes.cooler.periods(minutes, 500) == notes.periods(minutes)
+      expect notes.cooler.trend.periods(minutes, 500) == notes.periods(minutes)
     }
   }
 

@@ -21,7 +21,7 @@ pub fn run(cooler: Cooler, query: Query) -> Text {
   claim if query is :status { result == fields(status(cooler)) }
   claim if query is :warm { result == listing(warm_lines(cooler.warmth)) }
   claim if query is :trend(length, rows) {
-    result == listing(cooler.periods(length, rows).map(period_line))
+    result == listing(cooler.trend.periods(length, rows).map(period_line))
   }
 
   claim if query is :latest_events { result == listing(cooler.events.latest().map(event_line)) }
@@ -38,7 +38,7 @@ pub fn run(cooler: Cooler, query: Query) -> Text {
     :faults => listing(Fault.all.map(fault => fault_line(cooler.plant.faults, fault)))
     :warm => listing(warm_lines(cooler.warmth))
     :alarms => listing(cooler.alarms.raised.map(alarm_line))
-    :trend(length, rows) => listing(cooler.periods(length, rows).map(period_line))
+    :trend(length, rows) => listing(cooler.trend.periods(length, rows).map(period_line))
     :latest_events => listing(cooler.events.latest().map(event_line))
     :events_after(number) => listing(cooler.events.after(number).map(event_line))
     :help => listing(Verb.all.map(verb => "{verb.usage}"))

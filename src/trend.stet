@@ -1,6 +1,10 @@
 // The logbook's trend: a week of minutes, which are put together to make longer periods.
+//
+// A period's cause is what the diagnosis ranked first as its last second ended. A diagnosis words
+// its reasons, which is too slow to do in every second. So a minute is given its cause when it's
+// finished, and an unfinished one is diagnosed whenever it's read.
 import shared_state { Table, Visitor }
-import ./diagnosis { Cause }
+import ./diagnosis { Cause, Clues, first_cause }
 import ./signals { Sensors }
 import ./units { Reading }
 import ./growth { has_only_grown }
@@ -20,7 +24,7 @@ pub data Second {
   is_door_open: Bool,
   is_warm: Bool,
   gauges: Sensors?,  // if they were fit for the diagnosis
-  cause: Cause?,     // as it ended. It's only worked out for a minute's last second.
+  clues: Clues,      // as it ended, which is before any DOOR or STOCK that came after
 }
 
 // The seconds that begin at or after `from`, and before `to`.
@@ -44,9 +48,11 @@ pub type Trend {
 
   // By their number on the clock, from 0. The last one may be unfinished.
   minutes: Table<Int, Period> = Table(),
+  latest_clues: Clues? = none,
   pub readonly all: ProofOnly<List<Second>> = proof_only([]),  // every second since 0:00:00
 }
   claim @seconds == @all.size
+  claim @latest_clues == @all.last()?.clues
 
   // Just the minutes that began in the last 168 hours are kept, and each sums up its own seconds.
   claim every number: Int {
@@ -56,7 +62,8 @@ pub type Trend {
     if @minutes.get(number) is some(minute) {
       minute.from == 60 * number
         and minute.to == min(minute.from + 60, @seconds)
-        and is_true_to(minute, @all)
+        and is_sum_of(minute, @all)
+        and (minute.to % 60 != 0 or has_closing_cause(minute, @all))
     }
   }
 
@@ -66,7 +73,15 @@ spec fn is_within_week(from: Int, now: Int) -> Bool {
 
 // Whether the period says what happened in its part of `all`, which is every second since 0:00:00.
 pub spec fn is_true_to(period: Period, all: [Second]) -> Bool {
+  is_sum_of(period, all) and has_closing_cause(period, all)
+}
+
+spec fn is_sum_of(period: Period, all: [Second]) -> Bool {
   0 <= period.from < period.to <= all.size and sums_up(period, all[period.from..period.to])
+}
+
+spec fn has_closing_cause(period: Period, all: [Second]) -> Bool {
+  0 < period.to <= all.size and period.cause == first_cause(all[period.to - 1].clues)
 }
 
 spec fn sums_up(period: Period, seconds: [Second]) -> Bool {
@@ -83,7 +98,6 @@ spec fn sums_up(period: Period, seconds: [Second]) -> Bool {
     and seconds.any(second => second.box == period.box_max)
     and seconds.any(second => second.food == period.food_max)
     and period.gauges == seconds.filter_map(second => second.gauges).last()
-    and period.cause == seconds.last()?.cause
 }
 
 pub fn Trend.new() -> Trend { Trend {} }
@@ -97,16 +111,18 @@ pub fn Trend.record(edit self, second: Second) {
   period = period_of(@seconds, second)
   @all = proof_only(@all + [second])
   prove @all[period.from..period.to] == [second]
-  prove is_true_to(period, @all)
+  prove is_sum_of(period, @all)
   if @seconds % 60 == 0 {
     @minutes.put(number, period)
     @minutes.remove(number - kept_minutes)
   } else {
     edit minute = @minutes.at_to_edit(number)
-    prove is_true_to(minute, @all)
+    prove is_sum_of(minute, @all)
     minute = joined(minute, period, @all)
+    if minute.to % 60 == 0 { minute.cause = first_cause(second.clues) }
   }
 
+  @latest_clues = second.clues
   @seconds += 1
 }
 
@@ -145,11 +161,13 @@ fn Trend.joined_minutes(self, first: Int, end: Int) -> Period {
   var period = @minutes.at(first)
   for number in first + 1..end {
     invariant period.from == 60 * first and period.to == min(60 * number, @seconds)
-    invariant is_true_to(period, @all)  // It sums up the minutes that have been joined so far.
+    invariant is_sum_of(period, @all)  // It sums up the minutes that have been joined so far.
+    invariant period.to % 60 != 0 or has_closing_cause(period, @all)
 
     period = joined(period, @minutes.at(number), @all)
   }
 
+  if period.to % 60 != 0 and @latest_clues is some(clues) { period.cause = first_cause(clues) }
   period
 }
 
@@ -168,7 +186,7 @@ fn period_of(at: Int, second: Second) -> Period {
     warm_seconds: one_if(second.is_warm),
     starts: one_if(second.is_start),
     gauges: second.gauges,
-    cause: second.cause,
+    cause: none,
   }
 }
 
@@ -177,8 +195,9 @@ fn one_if(is_so: Bool) -> Int {
 }
 
 fn joined(earlier: Period, later: Period, all: ProofOnly<List<Second>>) -> Period {
-  proved require is_true_to(earlier, all) and is_true_to(later, all) and earlier.to == later.from
-  claim result.from == earlier.from and result.to == later.to and is_true_to(result, all)
+  proved require is_sum_of(earlier, all) and is_sum_of(later, all) and earlier.to == later.from
+  claim result.from == earlier.from and result.to == later.to and is_sum_of(result, all)
+  claim result.cause == later.cause
 
   // Counts and extremes over the whole follow from those over its two parts.
   prove all[earlier.from..later.to] == all[earlier.from..earlier.to] + all[later.from..later.to]

@@ -1,3 +1,6 @@
+import ./evidence { Evidence }
+import ./signals { Load }
+
 const week = 168 * 3_600
 
 const warm_second = Second {
@@ -9,7 +12,12 @@ const warm_second = Second {
   is_door_open: false,
   is_warm: true,
   gauges: none,
-  cause: none,
+  clues: Clues {
+    now: 0,
+    load: Load { box: 45.0, food: 42.0, is_door_open: false },
+    evidence: Evidence.new(),
+    defrost: none,
+  },
 }
 
 fn Trend.record_until(edit self, now: Int) {
