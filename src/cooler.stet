@@ -1,5 +1,5 @@
-// The whole cooler, moved on one second at a time.
-part honesty
+// The whole cooler, and all that can be done to it. step.stet moves it on by a second.
+part honesty, step
 
 import shared_state { Visitor }
 import ./alarms { Alarm, Alarms, Conditions, NotRaised }
@@ -15,12 +15,10 @@ import ./protocol { Command, Query }
 import ./queries
 import ./room { NoSpace, Pounds, StockTemperature }
 import ./schedule { Defrost, Interval }
-import ./signals { Sensors }
+import ./signals { Outputs, Sensors }
 import ./trend { Second, Trend }
 import ./warmth { WarmRecord }
 import ./growth { has_only_grown }
-
-const max_logged_defrosts = 20
 
 pub data LoggedDefrost { ended_at: Int, defrost: Defrost, next_interval: Interval }
 
@@ -135,107 +133,4 @@ fn after_step(cooler: Cooler) -> Cooler {
   var next = cooler
   next.step()
   next
-}
-
-fn Cooler.step(edit self) {
-  // **The record.** A second is recorded exactly when the food's probe reads above 41 °F.
-  spec is_warm = (old @plant).sensors().food > 41.0
-  claim @warmth.total_seconds == old @warmth.total_seconds + (if is_warm { 1 } else { 0 })
-
-  // The controller decides once in each second, from that second's true readings.
-  claim @seconds == old @seconds + 1 and Controller.step.calls.size == 1
-  claim before Controller.step(_, given) { given == (old @plant).sensors() }
-
-  // **The log.** Whenever the heater goes off, that defrost is logged as it happened.
-  claim if old @plant.history.latest.heater and not @plant.history.latest.heater {
-    @defrosts.last() is some(logged)
-      and logged.ended_at == old @seconds
-      and logged.next_interval == @controller.defroster.interval
-      and logged.defrost.seconds == old @plant.history.heater_seconds
-      and logged.defrost.trigger == old @controller.defroster.trigger
-      and (logged.defrost.ending is :temperature) == ((old @plant).sensors().coil >= 50.0)
-  } else {
-    @defrosts == old @defrosts
-  }
-
-  // **The trend** gains this second, as the probes read it and the equipment lived it.
-  spec probes = (old @plant).sensors()
-  claim @trend.all.last() is some(second)
-    and second.box == probes.box
-    and second.food == probes.food
-    and second.is_door_open == probes.is_door_open
-    and second.is_warm == is_warm
-    and second.is_running == @plant.history.latest.compressor
-    and second.is_start
-      == (@plant.history.latest.compressor and not old @plant.history.latest.compressor)
-    and second.is_heating == @plant.history.latest.heater
-
-  // Its gauges and its clues are the diagnosis's.
-  claim @trend.all.last()?.gauges
-    == if @evidence.run?.at == old @seconds { some(probes) } else { none }
-  claim @trend.all.last()?.clues == clues_at(@seconds, @plant, @evidence, @defrosts)
-
-  // **The evidence** sees each second's true readings, with the outputs that led to them.
-  claim Evidence.observe.calls.size == 1
-  claim before Evidence.observe(_, given, _) {
-    given == Sample {
-      at: old @seconds,
-      sensors: (old @plant).sensors(),
-      outputs: old @controller.outputs,
-    }
-  }
-
-  // **The gasket's verdict** stands while more than 500 pounds of deliveries are settling.
-  claim if (old @plant).room.delivered_pounds() > 500 { @evidence.warm_up == old @evidence.warm_up }
-
-  // **The food's alarm** never ends a second four hours into a silence, and time starts no silence.
-  claim alarms.is_food_heard(@alarms.raised, @seconds)
-  claim alarms.has_no_new_silence(old @alarms.raised, @alarms.raised)
-
-  sensors = @plant.sensors()
-  sample = Sample { at: @seconds, sensors, outputs: @controller.outputs }
-  @warmth.step(@seconds, sensors.food)
-  ended = @controller.step(sensors)
-  @evidence.observe(sample, has_tripped: @controller.has_tripped())
-  @plant.step(@controller.outputs, proof_only(sensors))
-  @seconds += 1
-
-  if @controller.outputs.heater and not sample.outputs.heater {
-    @events.add(sample.at, :defrost_started(@controller.defroster.trigger))
-  }
-
-  if ended is some(defrost) {
-    next_interval = @controller.defroster.interval
-    log_defrost(edit @defrosts, LoggedDefrost { ended_at: sample.at, defrost, next_interval })
-    @events.add(sample.at, :defrost_ended(defrost.ending))
-  }
-
-  @trend.record(Second {
-    box: sensors.box,
-    food: sensors.food,
-    is_running: @controller.outputs.compressor,
-    is_start: @controller.outputs.compressor and not sample.outputs.compressor,
-    is_heating: @controller.outputs.heater,
-    is_door_open: sensors.is_door_open,
-    is_warm: @warmth.current is not none,
-    gauges: if @evidence.run?.at == sample.at { sensors } else { none },
-    clues: clues_at(@seconds, @plant, @evidence, @defrosts),
-  })
-
-  @alarms.step(@alarm_conditions(sensors), @seconds, edit @events)
-}
-
-fn Cooler.alarm_conditions(self, sensors: Sensors) -> Conditions {
-  Conditions {
-    warm_seconds: @warmth.current?.seconds else 0,
-    is_door_open: sensors.is_door_open,
-    is_head_high: @controller.is_head_high,
-    is_suction_low: @controller.is_suction_low,
-    has_timed_out: @defrosts.last()?.defrost.ending == :time_limit,
-  }
-}
-
-fn log_defrost(edit defrosts: List<LoggedDefrost>, logged: LoggedDefrost) {
-  if defrosts.size == max_logged_defrosts { _ = defrosts.remove(0) }
-  defrosts.push(logged)
 }
