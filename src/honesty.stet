@@ -3,14 +3,17 @@
 //
 // Take two coolers with any plants at all: other faults, other frost, other food. For as long as
 // their instruments have read the same, they give the same diagnosis and keep the same logbook.
+//
+// Parts are compared with `identical`. For those that hold no float or table, it means just what
+// `==` does, but it tells the prover at once that the same code must do the same to both.
 part of cooler
 
 // What the instruments have led the two to remember. It leaves out the plants.
 pub spec fn remember_the_same(one: Cooler, other: Cooler) -> Bool {
   one.seconds == other.seconds
     and identical(one.controller, other.controller)
-    and one.evidence == other.evidence
-    and one.defrosts == other.defrosts
+    and identical(one.evidence, other.evidence)
+    and identical(one.defrosts, other.defrosts)
 }
 
 pub fn same_readings_give_same_diagnosis(one: Cooler, other: Cooler) -> ProofOnly<Bool> {
@@ -43,8 +46,8 @@ pub spec fn have_logged_the_same(one: Cooler, other: Cooler) -> Bool {
   remember_the_same(one, other)
     and identical(one.trend, other.trend)
     and identical(one.events, other.events)
-    and one.alarms == other.alarms
-    and one.warmth == other.warmth
+    and identical(one.alarms, other.alarms)
+    and identical(one.warmth, other.warmth)
 }
 
 pub fn same_logbooks_give_same_replies(
@@ -70,21 +73,6 @@ pub fn same_readings_leave_same_logbooks(edit one: Cooler, edit other: Cooler) -
   one.step()
   other.step()
   if one.plant.sensors() != other.plant.sensors() { return proof_only(true) }
-  prove one.seconds == other.seconds
-  prove identical(one.controller, other.controller)
-  prove one.evidence == other.evidence
-  prove one.defrosts == other.defrosts
-  prove one.warmth == other.warmth
-
-  // The second's gauges and cause come from those memories, so the trends gain the same second.
-  prove identical(one.evidence, other.evidence)
-  prove identical(one.defrosts, other.defrosts)
-  prove one.trend.all.last()?.gauges == other.trend.all.last()?.gauges
-  prove one.trend.all.last()?.clues == other.trend.all.last()?.clues
-  prove one.trend.all.last() == other.trend.all.last()
-  prove identical(one.trend, other.trend)
-  prove one.alarms == other.alarms
-  prove identical(one.events, other.events)
   proof_only(have_logged_the_same(one, other))
 }
 
