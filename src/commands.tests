@@ -61,6 +61,9 @@ fn expect_currents(sensors: Sensors, outputs: Outputs, faults: Faults) {
   fans: Reading = if outputs.fans and not faults.has(:dead_evaporator_fan) { 0.9 } else { 0.0 }
   heater: Reading = if outputs.heater and not faults.has(:dead_heater) { 6.5 } else { 0.0 }
   expect sensors.evaporator_amps == fans + heater
+
+  is_fan_turning = outputs.compressor and not faults.has(:dead_condenser_fan)
+  expect sensors.condenser_fan_amps == if is_fan_turning { 0.7 } else { 0.0 }
   expect (sensors.compressor_amps > 0.0) == outputs.compressor
 }
 

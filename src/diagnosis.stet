@@ -2,10 +2,11 @@
 // can't know what was planted.
 //
 // Each cause has a symptom, which others may share, and a check that tells it from those others.
-// But for the heater, the symptom alone gets a cause onto the list, and the check puts it on top.
+// The symptom alone gets a cause onto the list, and the check puts it on top.
 import ./evidence { Evidence, Sample, WarmUp }
 import ./schedule { Defrost }
 import ./signals { Load, Sensors }
+import ./units { Reading }
 
 const symptom_points = 35.0
 const check_points = 65.0
@@ -93,8 +94,10 @@ fn degree(value: F64, normal: F64, faulty: F64) -> F64 {
   ((value - normal) / (faulty - normal)).clamp(0.0, 1.0)
 }
 
-// For something that's switched on.
-fn draws_nothing(amps: F64) -> F64 { degree(amps, normal: 0.4, faulty: 0.1) }
+// The check for a fan or a heater that's switched on. It draws its full current, or none at all.
+fn draws_nothing(amps: Reading) -> F64 {
+  if amps > 0.0 { 0.0 } else { 1.0 }
+}
 
 // ## The causes
 
@@ -162,7 +165,7 @@ fn judge_high_side(run: Sample) -> List<Finding> {
   )
   low_head = degree(split_ratio, normal: 0.7, faulty: 0.45)
   low_amps = degree(amps_ratio, normal: 0.72, faulty: 0.6)
-  fan_dead = draws_nothing(F64(sensors.condenser_fan_amps))
+  fan_dead = draws_nothing(sensors.condenser_fan_amps)
 
   head = "head {sensors.head} psig with suction {sensors.suction} psig"
   fan = "{head}, condenser fan at {sensors.condenser_fan_amps} A"
@@ -193,7 +196,7 @@ fn judge_airflow(run: Sample) -> List<Finding> {
     0.0
   }
 
-  fan_dead = draws_nothing(F64(sensors.evaporator_amps))
+  fan_dead = draws_nothing(sensors.evaporator_amps)
 
   reason = "air drops {drop} F across the coil, evaporator fan at {sensors.evaporator_amps} A"
   [
@@ -202,8 +205,8 @@ fn judge_airflow(run: Sample) -> List<Finding> {
   ]
 }
 
-// A sound heater runs out of time too if there's enough frost, so a timeout only counts against one
-// that draws no current.
+// A sound heater runs out of time too if there's enough frost. So the symptom is a defrost that
+// timed out for want of current.
 fn judge_heater(heating: Sample, defrost: Defrost?) -> Finding {
   claim result.cause is :dead_heater
   claim (result.score >= 20) == (heating.sensors.evaporator_amps <= 0.0)
@@ -211,7 +214,7 @@ fn judge_heater(heating: Sample, defrost: Defrost?) -> Finding {
   amps = heating.sensors.evaporator_amps
   has_timed_out = defrost?.ending == :time_limit
   reason = "heater at {amps} A{if has_timed_out { ", last defrost ran out of time" } else { "" }}"
-  heater_dead = if amps > 0.0 { 0.0 } else { 1.0 }
+  heater_dead = draws_nothing(amps)
   symptom = if has_timed_out { heater_dead } else { 0.0 }
   finding(:dead_heater, symptom, heater_dead, heating.at, reason)
 }
