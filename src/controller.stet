@@ -7,8 +7,10 @@ import ./signals { Outputs, Sensors }
 import ./units { Reading }
 import ./valve { Valve }
 
-const cut_in: Reading = 38.0
-const cut_out: Reading = 35.0
+// The thermostat's band. The gasket is judged by how fast the box warms across it.
+pub const cut_in: Reading = 38.0
+pub const cut_out: Reading = 35.0
+
 const min_rest_seconds = 300
 const cold_coil: Reading = 30.0
 

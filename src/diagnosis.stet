@@ -3,6 +3,7 @@
 //
 // Each cause has a symptom, which others may share, and a check that tells it from those others.
 // The symptom alone gets a cause onto the list, and the check puts it on top.
+import ./controller { cut_in, cut_out }
 import ./evidence { Evidence, Sample, WarmUp }
 import ./schedule { Defrost }
 import ./signals { Load, Sensors }
@@ -225,3 +226,6 @@ fn judge_gasket(warm_up: WarmUp) -> Finding {
   reason = "the shut box warmed 3 F in {warm_up.seconds} s, where 720 s is usual"
   finding(:torn_gasket, leaky, leaky / 2.0, warm_up.at, reason)
 }
+
+// The gasket's times, and its reason, are for a band of this width.
+expect cut_in - cut_out == 3.0

@@ -1,5 +1,6 @@
 // What the instruments have shown. Gauges say little while the compressor is stopped, or just after
 // a change, so this keeps the latest reading of each kind that's worth judging.
+import ./controller { cut_in, cut_out }
 import ./signals { Outputs, Sensors }
 import ./units { Reading }
 
@@ -9,9 +10,7 @@ const settling_seconds = 240
 const jump_amps: Reading = 0.4
 const jump_degrees: Reading = 0.4
 
-// An off cycle is timed over the thermostat's band. Warmer food would heat the air by itself.
-const warm_up_from: Reading = 35.0
-const warm_up_to: Reading = 38.0
+// Warmer food would heat the air by itself in a warm-up.
 const cold_food: Reading = 37.2
 
 // More than this warms or cools the air enough to sway the timing, whatever the food's probe reads.
@@ -19,7 +18,8 @@ const max_settling_pounds = 500
 
 pub data Sample { at: Int, sensors: Sensors, outputs: Outputs }
 
-// How long the shut box took to warm up with everything off, which shows how much heat leaks in.
+// How long the shut box took to warm across the thermostat's band with everything off, which shows
+// how much heat leaks in.
 pub data WarmUp { at: Int, seconds: Int }
 
 pub type Evidence {
@@ -87,11 +87,11 @@ fn Evidence.time_warm_up(edit self, sample: Sample) {
   is_stock_in_way = sensors.food > cold_food or sensors.delivered_pounds > max_settling_pounds
   if sensors.is_door_open or is_stock_in_way or @is_off_cycle_fanned {
     @warming_since = none
-  } else if sensors.box <= warm_up_from {
+  } else if sensors.box <= cut_out {
     @warming_since = sample.at  // This is the reading that stops the compressor.
   } else if sample.outputs != Outputs {} {
     @warming_since = none
-  } else if sensors.box >= warm_up_to and @warming_since.take() is some(since) {
+  } else if sensors.box >= cut_in and @warming_since.take() is some(since) {
     @warm_up = WarmUp { at: sample.at, seconds: sample.at - since }
   }
 }
