@@ -41,7 +41,7 @@ pounds. Times are `h:mm:ss` on the cooler's clock.
 |-|-|
 | `STATUS` | The mode, the main temperatures, and what's switched on. `valve` is in percent, `defrost_in` is in the compressor's running time, and `ringing` counts unacknowledged alarms. `frost` is a look at the coil, which the controller doesn't get |
 | `GAUGES` | Pressures, line and air temperatures, superheat, subcooling and amps |
-| `DIAGNOSE` | When the gauges were last read in a settled run and when the gasket was last judged, or `never`, and then the likely causes, best first. A score out of 100 says how well the readings fit, and `why` takes the rest of its line |
+| `DIAGNOSE` | When the gauges were last read in a steady run and when the gasket was last judged, or `never`, and then the likely causes, best first. A score out of 100 says how well the readings fit, and `why` takes the rest of its line |
 | `DEFROSTS` | The latest 20 defrosts: how long each took, how it ended, and the interval learned from it |
 | `WARM` | All the minutes that any food has spent above 41 °F, and the latest warm spells |
 | `ALARMS` | The alarms that are active or unacknowledged: `food_warm`, `door_open`, `high_pressure`, `low_pressure` and `defrost_timeout` |

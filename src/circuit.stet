@@ -24,8 +24,8 @@ const still_condenser_conductance = 70.0  // The same, with its fan stopped.
 
 const condenser_fan_amps = 0.7
 
-const probe_seconds = 10.0     // How far a probe on a pipe lags.
-const settling_seconds = 90.0  // How long the suction pressure takes to settle after a stop.
+const probe_seconds = 10.0       // How far a probe on a pipe lags.
+const equalizing_seconds = 90.0  // How long the suction pressure takes to even out after a stop.
 
 pub type Circuit {
   evaporating: F64 = 38.0,
@@ -72,7 +72,7 @@ pub fn Circuit.step(
   @wet_share = min(@wet_share + liquid_gain / liquid_in_full_coil, 1.0)
 
   @evaporating += (boiling_heat - pumped_heat) * step_hours / suction_heat_capacity
-  if not outputs.compressor { @evaporating += (coil - @evaporating) / settling_seconds }
+  if not outputs.compressor { @evaporating += (coil - @evaporating) / equalizing_seconds }
 
   is_fan_turning = outputs.compressor and not faults.has(:dead_condenser_fan)
   @fan_amps = if is_fan_turning { condenser_fan_amps } else { 0.0 }

@@ -4,17 +4,18 @@ import ./controller { cut_in, cut_out }
 import ./signals { Outputs, Sensors }
 import ./units { Reading }
 
-const settling_seconds = 240
+const min_steady_seconds = 240
 
-// In a settled run, no current or liquid temperature moves this far in a second.
+// In a steady run, no current or liquid temperature moves this far in a second.
 const jump_amps: Reading = 0.4
 const jump_degrees: Reading = 0.4
 
 // Warmer food would heat the air by itself in a warm-up.
 const cold_food: Reading = 37.2
 
-// More than this warms or cools the air enough to sway the timing, whatever the food's probe reads.
-const max_settling_pounds = 500
+// If more than this is settling, it warms or cools the air enough to sway the timing, whatever the
+// food's probe reads.
+const max_harmless_pounds = 500
 
 pub data Sample { at: Int, sensors: Sensors, outputs: Outputs }
 
@@ -23,7 +24,7 @@ pub data Sample { at: Int, sensors: Sensors, outputs: Outputs }
 pub data WarmUp { at: Int, seconds: Int }
 
 pub type Evidence {
-  pub readonly run: Sample? = none,  // from a run that had settled, or that a pressure switch ended
+  pub readonly run: Sample? = none,  // from a run that was steady, or that a pressure switch ended
   pub readonly heating: Sample? = none,  // from a defrost
   pub readonly warm_up: WarmUp? = none,
   steady_seconds: Int = 0,
@@ -45,7 +46,7 @@ pub fn Evidence.observe(edit self, sample: Sample, has_tripped: Bool) {
   claim if @is_off_cycle_fanned { @warm_up == old @warm_up and @warming_since is none }
 
   // Nor from a warm-up that a large delivery was settling in, for even a second.
-  claim if sample.sensors.delivered_pounds > 500 {
+  claim if sample.sensors.settling_pounds > 500 {
     @warm_up == old @warm_up and @warming_since is none
   }
 
@@ -65,7 +66,7 @@ pub fn Evidence.observe(edit self, sample: Sample, has_tripped: Bool) {
   @steady_seconds = if is_steady { @steady_seconds + 1 } else { 0 }
   @previous = sample.sensors
 
-  if @steady_seconds >= settling_seconds or (outputs.compressor and has_tripped) { @run = sample }
+  if @steady_seconds >= min_steady_seconds or (outputs.compressor and has_tripped) { @run = sample }
   if outputs.heater { @heating = sample }
 
   // The fans use up the cold that's left in the coil, so the box warms faster even after they stop.
@@ -84,7 +85,7 @@ fn has_jumped(before: Sensors, after: Sensors) -> Bool {
 
 fn Evidence.time_warm_up(edit self, sample: Sample) {
   sensors = sample.sensors
-  is_stock_in_way = sensors.food > cold_food or sensors.delivered_pounds > max_settling_pounds
+  is_stock_in_way = sensors.food > cold_food or sensors.settling_pounds > max_harmless_pounds
   if sensors.is_door_open or is_stock_in_way or @is_off_cycle_fanned {
     @warming_since = none
   } else if sensors.box <= cut_out {

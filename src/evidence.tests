@@ -31,8 +31,8 @@ test "a warm-up is timed only if nothing but the walls and the shut door warmed 
     (halfway, Outputs { heater: true }, none),
     (Sensors { ..halfway, is_door_open: true }, Outputs {}, none),
     (Sensors { ..halfway, food: 45.0 }, Outputs {}, none),
-    (Sensors { ..halfway, delivered_pounds: 500 }, Outputs {}, some(600)),
-    (Sensors { ..halfway, delivered_pounds: 501 }, Outputs {}, none),
+    (Sensors { ..halfway, settling_pounds: 500 }, Outputs {}, some(600)),
+    (Sensors { ..halfway, settling_pounds: 501 }, Outputs {}, none),
   )
   var evidence = Evidence.new()
   evidence.see(0, Sensors { ..running, box: 35.0 }, cooling)

@@ -16,5 +16,5 @@ pub const running = Sensors {
   condenser_fan_amps: 0.7,
   evaporator_amps: 0.9,
   is_door_open: false,
-  delivered_pounds: 0,
+  settling_pounds: 0,
 }

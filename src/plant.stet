@@ -67,7 +67,7 @@ pub fn Plant.sensors(self) -> Sensors {
   claim result.coil == reading(@coil.temperature) and result.box == reading(@room.air)
   claim result.head == reading(@circuit.head_gauge())
   claim result.suction == reading(@circuit.suction_gauge())
-  claim result.delivered_pounds == @room.delivered_pounds()
+  claim result.settling_pounds == @room.settling_pounds()
 
   Sensors {
     box: reading(@room.air),
@@ -84,7 +84,7 @@ pub fn Plant.sensors(self) -> Sensors {
     condenser_fan_amps: reading(@circuit.fan_amps),
     evaporator_amps: reading(@coil.amps),
     is_door_open: @room.is_door_open,
-    delivered_pounds: @room.delivered_pounds(),
+    settling_pounds: @room.settling_pounds(),
   }
 }
 

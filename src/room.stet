@@ -22,9 +22,9 @@ const food_specific_heat = 0.9  // BTU/lb/°F
 const food_conductance = 0.3    // BTU/h/°F between a pound of food and the air
 
 const max_deliveries = 20
-const max_delivered_pounds = 2_000
+const max_settling_pounds = 2_000
 
-pub type Pounds = Int where 1 <= it <= max_delivered_pounds
+pub type Pounds = Int where 1 <= it <= max_settling_pounds
 pub type StockTemperature = Int where 33 <= it <= 165
 
 // A delivery has its own temperature, so that the cold food around it can't hide how warm it is.
@@ -55,12 +55,13 @@ pub fn Room.warmest_food(self) -> F64 {
   warmest
 }
 
-// What still counts toward the limit on stock.
-pub fn Room.delivered_pounds(self) -> Int { @deliveries.sum(delivery => delivery.pounds) }
+// A delivery is settling until it has reached the stored food's temperature. Until then it counts
+// toward the limit on stock.
+pub fn Room.settling_pounds(self) -> Int { @deliveries.sum(delivery => delivery.pounds) }
 
 pub fn Room.add_stock(edit self, pounds: Pounds, temperature: StockTemperature) fails NoSpace {
-  total_pounds = @delivered_pounds() + pounds
-  if @deliveries.size >= max_deliveries or total_pounds > max_delivered_pounds { fail NoSpace {} }
+  total_pounds = @settling_pounds() + pounds
+  if @deliveries.size >= max_deliveries or total_pounds > max_settling_pounds { fail NoSpace {} }
   @deliveries.push(Delivery { pounds, temperature: F64(temperature) })
 }
 

@@ -27,10 +27,10 @@ pub data Sensors {
   condenser_fan_amps: Reading,
   evaporator_amps: Reading,  // for its fans and its heater together
   is_door_open: Bool,
-  delivered_pounds: Int,  // that haven't yet reached the stored food's temperature
+  settling_pounds: Int,  // of deliveries that haven't yet reached the stored food's temperature
 }
 
-// The few readings that the diagnosis takes as they stand, and doesn't wait for to settle.
+// The few readings that the diagnosis takes as they stand, without waiting for a steady run.
 pub data Load { box: Reading, food: Reading, is_door_open: Bool }
 
 // These are worked out as a mechanic would, from a gauge, the chart and a clamp thermometer.

@@ -25,7 +25,7 @@ fn Cooler.step(edit self) {
   claim @trend.all.last()?.clues == clues_at(@seconds, @plant, @evidence, @defrosts)
 
   // The gasket's verdict stands while more than 500 pounds of deliveries are settling.
-  claim if (old @plant).room.delivered_pounds() > 500 { @evidence.warm_up == old @evidence.warm_up }
+  claim if (old @plant).room.settling_pounds() > 500 { @evidence.warm_up == old @evidence.warm_up }
 
   // The food's alarm never ends a second four hours into a silence, and time starts no silence.
   claim alarms.is_food_heard(@alarms.raised, @seconds)

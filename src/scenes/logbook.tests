@@ -93,7 +93,7 @@ test "PLANT, REPAIR, STOCK and refused requests add no event" {
 
 // ## The trend
 
-test "a pressure trip's gauges are in the trend, though the run never settled" {
+test "a pressure trip's gauges are in the trend, though the run was never steady" {
   with_server(() => {
     send_all("PLANT low_refrigerant, PLANT restricted_drier, WAIT 4")
     read_at = seconds_in(field(send("a", "DIAGNOSE"), "gauges_read"))
