@@ -1,88 +1,48 @@
 // The requests that change the cooler.
 import ./alarms { has_only_silenced }
-import ./controller { with_setting }
+import ./controller { with_request, with_setting }
 import ./cooler { Cooler, after_seconds }
+import ./growth { has_only_grown }
 import ./protocol { Command }
 import ./queries
-import ./growth { has_only_grown }
 
 // Returns the reply.
 pub fn run(edit cooler: Cooler, command: Command) -> Text {
-  // **Acknowledging.** Only the passing of time changes the food's record, and it only adds to it.
-  claim if command is not :wait(_) { identical(cooler.warmth, old cooler.warmth) }
-  claim cooler.warmth.total_seconds >= old cooler.warmth.total_seconds
+  spec was = old cooler
 
-  // An ACK does nothing to the box or its food, and no other command silences an alarm.
-  claim if command is :acknowledge(_) | :acknowledge_all {
-    identical(cooler.plant, old cooler.plant)
-  } else if command is not :wait(_) {
-    cooler.alarms == old cooler.alarms
+  // **What each command may change.** It leaves every other part of the cooler as it was.
+  claim match command {
+    :wait(minutes) => identical(cooler, after_seconds(was, minutes * 60))
+    :door(_) => differ_only_in(was, cooler, [:plant, :events])
+    :stock(_, _) | :plant(_) | :repair(_) => differ_only_in(was, cooler, [:plant])
+    :defrost | :set_fans(_) => differ_only_in(was, cooler, [:controller])
+    :acknowledge(_) | :acknowledge_all => differ_only_in(was, cooler, [:alarms, :events])
   }
 
-  // A silence is timed from the ACK that began it, and no later one moves that.
-  claim if command is not :wait(_) {
-    has_only_silenced(old cooler.alarms.raised, cooler.alarms.raised, cooler.seconds)
+  // **What it does to those parts.** Planting a fault moves no needle. DEFROST and FANS only leave
+  // word for the next second, so they switch nothing and reset no timer.
+  claim match command {
+    :wait(minutes) => cooler.seconds == was.seconds + minutes * 60
+      and cooler.controller.fan_setting == was.controller.fan_setting
+    :door(_) | :stock(_, _) => true
+    :plant(_) | :repair(_) => cooler.plant.sensors() == was.plant.sensors()
+    :defrost => (result == "OK") == (was.controller.defroster.phase is :waiting)
+      and identical(
+        cooler.controller,
+        if result == "OK" { with_request(was.controller) } else { was.controller },
+      )
+    :set_fans(setting) =>
+      result == "OK" and identical(cooler.controller, with_setting(was.controller, setting))
+    :acknowledge(_) | :acknowledge_all =>
+      has_only_silenced(was.alarms.raised, cooler.alarms.raised, cooler.seconds)
   }
 
-  // A wait lasts as long as was asked, and nothing else moves the clock.
-  claim cooler.seconds
-    == old cooler.seconds + (if command is :wait(asked) { asked * 60 } else { 0 })
-
-  // It does nothing but let those seconds pass.
-  claim if command is :wait(asked) { identical(cooler, after_seconds(old cooler, asked * 60)) }
-
-  // No other command switches something, or resets a timer that protects the equipment.
-  claim if command is not :wait(_) {
-    cooler.controller.outputs == old cooler.controller.outputs
-      and cooler.controller.rest_seconds == old cooler.controller.rest_seconds
-      and cooler.controller.are_fans_held == old cooler.controller.are_fans_held
-      and cooler.controller.defroster.heater_seconds
-        == old cooler.controller.defroster.heater_seconds
-  }
-
-  // The next defrost is the mechanic's once DEFROST has been accepted. It teaches nothing by
-  // itself, and the other commands but FANS leave the controller alone.
-  spec was = old cooler.controller.defroster
-  claim if command is :defrost {
-    (result == "OK") == (was.phase is :waiting)
-      and cooler.controller.defroster.trigger
-        == (if result == "OK" { :mechanic } else { was.trigger })
-      and cooler.controller.defroster.interval == was.interval
-      and cooler.controller.defroster.run_seconds == was.run_seconds
-  }
-
+  // **Whatever the command,** the food's record and the logbook only grow, and only DEFROST asks
+  // for a defrost.
+  claim cooler.warmth.total_seconds >= was.warmth.total_seconds
+  claim has_only_grown(was.events.all, cooler.events.all)
+  claim has_only_grown(was.trend.all, cooler.trend.all)
   claim if command is not :defrost { Cooler.request_defrost never called }
-  claim if command is not :wait(_) | :defrost | :set_fans(_) {
-    identical(cooler.controller, old cooler.controller)
-  }
-
-  // **The fans' setting** lasts until FANS changes it, and FANS changes nothing else.
-  claim cooler.controller.fan_setting
-    == if command is :set_fans(asked) { asked } else { old cooler.controller.fan_setting }
-  claim if command is :set_fans(asked) {
-    result == "OK"
-      and identical(cooler.controller, with_setting(old cooler.controller, asked))
-      and identical(cooler.plant, old cooler.plant)
-  }
-
-  // **Honesty.** No command tells the diagnosis anything, and planting a fault moves no needle.
-  claim if command is not :wait(_) {
-    cooler.evidence == old cooler.evidence and cooler.defrosts == old cooler.defrosts
-  }
-
-  claim if command is :plant(_) | :repair(_) {
-    cooler.plant.sensors() == (old cooler).plant.sensors()
-  }
-
-  // **The logbook.** No command changes an event, and these five don't add one.
-  claim has_only_grown(old cooler.events.all, cooler.events.all)
-  claim if command is :plant(_) | :repair(_) | :stock(_, _) | :defrost | :set_fans(_) {
-    identical(cooler.events, old cooler.events)
-  }
-
-  // Only the passing of time changes the trend.
-  claim has_only_grown(old cooler.trend.all, cooler.trend.all)
-  claim if command is not :wait(_) { identical(cooler.trend, old cooler.trend) }
 
   match command {
     :wait(minutes) => {
@@ -122,4 +82,19 @@ pub fn run(edit cooler: Cooler, command: Command) -> Text {
       "OK"
     }
   }
+}
+
+// The parts of the cooler that some command but WAIT may change.
+type Part = plant | controller | alarms | events
+
+spec fn differ_only_in(before: Cooler, after: Cooler, parts: [Part]) -> Bool {
+  (parts.has(:plant) or identical(after.plant, before.plant))
+    and (parts.has(:controller) or identical(after.controller, before.controller))
+    and (parts.has(:alarms) or identical(after.alarms, before.alarms))
+    and (parts.has(:events) or identical(after.events, before.events))
+    and after.seconds == before.seconds
+    and identical(after.warmth, before.warmth)
+    and identical(after.defrosts, before.defrosts)
+    and identical(after.evidence, before.evidence)
+    and identical(after.trend, before.trend)
 }

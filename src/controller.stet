@@ -77,6 +77,11 @@ pub fn Controller.request_defrost(edit self) fails AlreadyDefrosting {
   @defroster.request()
 }
 
+// The controller with its next defrost put down to the mechanic, and nothing else changed.
+pub spec fn with_request(controller: Controller) -> Controller {
+  Controller { ..controller, defroster: defrost.with_request(controller.defroster) }
+}
+
 pub fn Controller.set_fans(edit self, setting: FanSetting) {
   // The fans follow in the next step. Until then nothing is switched, and no timer is reset.
   claim identical(self, with_setting(old self, setting))

@@ -10,6 +10,7 @@ import ./diagnosis { Clues, Finding }
 import ./events { Event, EventLog }
 import ./evidence { Evidence, Sample }
 import ./faults { Fault }
+import ./growth { has_only_grown }
 import ./plant { Plant }
 import ./protocol { Command, Query }
 import ./queries
@@ -18,7 +19,6 @@ import ./schedule { Defrost, Interval }
 import ./signals { Outputs, Sensors }
 import ./trend { Second, Trend }
 import ./warmth { WarmRecord }
-import ./growth { has_only_grown }
 
 pub data LoggedDefrost { ended_at: Int, defrost: Defrost, next_interval: Interval }
 

@@ -46,6 +46,10 @@ pub fn Defroster.request(edit self) fails AlreadyDefrosting {
   @trigger = :mechanic
 }
 
+pub spec fn with_request(defroster: Defroster) -> Defroster {
+  Defroster { ..defroster, trigger: :mechanic }
+}
+
 // Returns the defrost whose heater has just been switched off, if there is one.
 pub fn Defroster.step(edit self, coil: Reading, has_compressor_run: Bool) -> Defrost? {
   // Every defrost is learned from, by the time that it really took, and nothing else is.

@@ -5,9 +5,9 @@
 // finished, and an unfinished one is diagnosed whenever it's read.
 import shared_state { Table, Visitor }
 import ./diagnosis { Cause, Clues, first_cause }
+import ./growth { has_only_grown }
 import ./signals { Sensors }
 import ./units { Reading }
-import ./growth { has_only_grown }
 
 const kept_minutes = 168 * 60
 
