@@ -3,6 +3,7 @@
 import ./alarms { Alarm }
 import ./controller { FanSetting }
 import ./faults { Fault, Faults }
+import ./helpers { each_mix_of_faults }
 import ./signals { Outputs, Sensors }
 import ./units { Reading }
 
@@ -107,12 +108,8 @@ test "the rules hold, whatever the mechanic does" (steps: [(Command, ShortWait);
 }
 
 test "the rules hold under the greatest load, with any mix of faults" {
-  mix = each(0..256)
   var commands: List<Command> = [:set_fans(each(FanSetting.all)), :door(true), :stock(2_000, 165)]
-  for fault in Fault.all {
-    if ((mix >> Int(fault)) & 1) == 1 { commands.push(:plant(fault)) }
-  }
-
+  for fault in each_mix_of_faults() { commands.push(:plant(fault)) }
   watch(commands + [:wait(40), :defrost, :wait(50)])
 }
 

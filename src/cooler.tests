@@ -1,5 +1,7 @@
-// These tests run the controller against the simulated plant.
+// These tests run the controller against the simulated plant. They change it by the cooler's own
+// methods, as a command does, and only reach into it for what no command can do.
 import ./faults { Fault }
+import ./helpers { each_mix_of_faults }
 
 const minute = 60
 const hour = 3_600
@@ -43,7 +45,7 @@ test "the valve settles the superheat near its target, and the gauges look norma
 
 test "warm stock is cooled" {
   var cooler = Cooler.new()
-  cooler.plant.room.add_stock(300, 70)
+  cooler.add_stock(300, 70)
   cooler.run(12 * hour)
   expect cooler.plant.sensors().food < 39.0
 }
@@ -57,7 +59,7 @@ test "a scheduled defrost clears the frost" {
 
 test "after a defrost, no current reaches the fans until the coil is cold again" {
   var cooler = Cooler.new()
-  cooler.controller.request_defrost()
+  cooler.request_defrost()
   while cooler.defrosts.is_empty() { cooler.step() }
   expect cooler.plant.sensors().coil > 45.0
 
@@ -73,7 +75,7 @@ test "after a defrost, no current reaches the fans until the coil is cold again"
 test "the log keeps the latest twenty defrosts" {
   var cooler = Cooler.new()
   for _ in 0..22 {
-    cooler.controller.request_defrost()
+    cooler.request_defrost()
     cooler.run(hour)
   }
 
@@ -93,9 +95,9 @@ test "a door that's opened often brings the defrosts closer together" {
   busy.run(4 * day)
   quiet_interval = busy.controller.defroster.interval
   for _ in 0..3 * 48 {
-    busy.plant.room.is_door_open = true
+    busy.move_door(true)
     busy.run(3 * minute)
-    busy.plant.room.is_door_open = false
+    busy.move_door(false)
     busy.run(27 * minute)
   }
 
@@ -106,7 +108,7 @@ test "a door that's opened often brings the defrosts closer together" {
 
 fn with_faults(faults: [Fault]) -> Cooler {
   var cooler = Cooler.new()
-  for fault in faults { cooler.plant.faults.plant(fault) }
+  for fault in faults { cooler.plant_fault(fault) }
   cooler
 }
 
@@ -182,7 +184,7 @@ test "with a dead heater the coil ices up, and after the repair the cooler clear
   expect cooler.plant.coil.frost > 40.0 and cooler.plant.sensors().food > 41.0
   expect cooler.defrosts.all(logged => logged.defrost.ending is :time_limit)
 
-  cooler.plant.faults.repair(:dead_heater)
+  cooler.repair_fault(:dead_heater)
   cooler.run(2 * day)
   expect cooler.plant.coil.frost < 10.0 and cooler.plant.sensors().food < 37.5
 }
@@ -201,7 +203,7 @@ test "a healthy cooler raises no alarm, and its defrosts never warm the food" {
 
 test "the door's alarm rings after ten minutes" {
   var cooler = Cooler.new()
-  cooler.plant.room.is_door_open = true
+  cooler.move_door(true)
   cooler.run(10 * minute - 1)
   expect not cooler.has_raised(:door_open)
 
@@ -299,18 +301,22 @@ test "a healthy cooler is never given a cause" {
 }
 
 test "a fault that's planted at any point in a cycle is ranked first, and is gone after its repair" {
-  fault = each(Fault.all)
+  setting = each(FanSetting.all)
+
+  // The gasket is never judged on ON.
+  fault = each(Fault.all.filter(fault => setting is :auto or fault is not :torn_gasket))
   var cooler = Cooler.new()
+  cooler.set_fans(setting)
   cooler.run(each(0, 65, 70, 75, 80) * minute)
-  cooler.plant.faults.plant(fault)
-  if fault is :dead_heater { cooler.controller.request_defrost() }
+  cooler.plant_fault(fault)
+  if fault is :dead_heater { cooler.request_defrost() }
   cooler.run(hour)
   for _ in 0..6 * 60 {
     cooler.run(minute)
     expect cooler.causes().first() == fault.name
   }
 
-  cooler.plant.faults.repair(fault)
+  cooler.repair_fault(fault)
   cooler.run(12 * hour)
   expect cooler.causes().is_empty()
 }
@@ -318,13 +324,12 @@ test "a fault that's planted at any point in a cycle is ranked first, and is gon
 test "planting a fault tells the diagnosis nothing until the instruments show it" {
   var cooler = Cooler.new()
   cooler.run(hour)
-  cooler.plant.faults.plant(each(Fault.all))
+  cooler.plant_fault(each(Fault.all))
   expect cooler.causes().is_empty()
 }
 
 test "with any mix of faults, a sound part is never ranked first, or blamed for more than a symptom" {
-  mix = each(0..256)
-  planted = Fault.all.filter(fault => ((mix >> Int(fault)) & 1) == 1)
+  planted = each_mix_of_faults()
   var cooler = with_faults(planted)
   cooler.set_fans(each(FanSetting.all))
   for _ in 0..60 {
@@ -344,10 +349,10 @@ test "with any mix of faults, a sound part is never ranked first, or blamed for 
 test "an open door and hot stock are named, and no part is blamed for them" {
   (is_door_open, has_stock) = each((true, false), (false, true), (true, true))
   var cooler = Cooler.new(), expected = List<Text>()
-  cooler.plant.room.is_door_open = is_door_open
+  cooler.move_door(is_door_open)
   if is_door_open { expected.push("door_open") }
   if has_stock {
-    cooler.plant.room.add_stock(2_000, 165)
+    cooler.add_stock(2_000, 165)
     expected.push("warm_stock")
   }
 
@@ -362,7 +367,7 @@ test "an iced coil is ranked under the dead heater that caused it, and first onc
   cooler.run(4 * day)
   expect cooler.causes() == ["dead_heater", "iced_coil", "dead_evaporator_fan"]
 
-  cooler.plant.faults.repair(:dead_heater)
+  cooler.repair_fault(:dead_heater)
   while not cooler.controller.outputs.heater { cooler.step() }
   cooler.run(minute)
   while cooler.controller.outputs.heater { cooler.step() }
@@ -473,24 +478,6 @@ test "a timeout doesn't count against a working heater, even if the fans have ne
   cooler.request_defrost()
   cooler.run(minute)
   expect cooler.alarms.is_active(:defrost_timeout) and cooler.causes().is_empty()
-}
-
-test "on ON, each fault but the gasket is ranked first, and is gone after its repair" {
-  fault = each(Fault.all.filter(fault => fault is not :torn_gasket))
-  var cooler = Cooler.new()
-  cooler.set_fans(:on)
-  cooler.run(each(65, 80) * minute)
-  cooler.plant_fault(fault)
-  if fault is :dead_heater { cooler.request_defrost() }
-  cooler.run(hour)
-  for _ in 0..6 * 60 {
-    cooler.run(minute)
-    expect cooler.causes().first() == fault.name
-  }
-
-  cooler.repair_fault(fault)
-  cooler.run(12 * hour)
-  expect cooler.causes().is_empty()
 }
 
 test "however the setting changes as a fault comes and goes, no other cause is ever ranked first" (

@@ -1,3 +1,4 @@
+import ./faults { Fault }
 import ./signals { Sensors }
 
 // A healthy unit in the middle of a run.
@@ -18,3 +19,6 @@ pub const running = Sensors {
   is_door_open: false,
   settling_pounds: 0,
 }
+
+// A test that calls this runs 256 times: with and without each of the eight faults.
+pub fn each_mix_of_faults() -> List<Fault> { Fault.all.filter(_ => each(false, true)) }
