@@ -374,6 +374,27 @@ test "an iced coil is ranked under the dead heater that caused it, and first onc
   expect cooler.causes().first() == "iced_coil"
 }
 
+test "a dead heater whose defrost has timed out scores 100, on either setting" {
+  var cooler = with_faults([:dead_heater])
+  cooler.set_fans(each(FanSetting.all))
+  cooler.run(hour)
+  cooler.request_defrost()
+  cooler.run(hour)
+  expect cooler.diagnose().first() is some(Finding { cause: :dead_heater, score: 100, .. })
+}
+
+test "a mended heater is cleared as soon as it draws current, while its timeout's alarm is still active" {
+  var cooler = with_faults([:dead_heater])
+  cooler.set_fans(each(FanSetting.all))
+  cooler.run(minute)
+  cooler.request_defrost()
+  cooler.run(hour)
+  cooler.repair_fault(:dead_heater)
+  cooler.request_defrost()
+  cooler.run(minute)
+  expect cooler.alarms.is_active(:defrost_timeout) and cooler.causes().is_empty()
+}
+
 test "mending a fan while the compressor runs doesn't put the blame on its coil" {
   (fan, sound): (Fault, Str) =
     each((:dead_condenser_fan, "dirty_condenser"), (:dead_evaporator_fan, "iced_coil"))
@@ -404,9 +425,29 @@ test "whenever a fault comes and goes, no other cause is ever ranked first" (pau
 
 // ## Diagnosis and the fans' setting
 
-// Food that's only just cold enough for an off cycle to be timed warms the box almost as fast as a
-// torn gasket does. A few seconds of the fans, which use up the coil's cold, made the difference.
-test "going back to AUTO just after the compressor stops doesn't blame a sound gasket" {
+// The box still reads 35 °F for some seconds after the compressor stops, so the warm-up could be
+// timed from there. Nothing is delivered, and only the fans' having run can hold up the verdict.
+test "after going back to AUTO within an off cycle, the gasket isn't judged until the next" {
+  var cooler = Cooler.new()
+  cooler.set_fans(:on)
+  while cooler.plant.sensors().box > 35.0 { cooler.step() }
+
+  for _ in 0..minute {
+    cooler.step()
+    var switched = copy cooler
+    switched.set_fans(:auto)
+    switched.run_into_cycle(minute)
+    expect switched.evidence.warm_up is none
+
+    switched.run(hour)
+    expect switched.evidence.warm_up is not none and switched.causes().is_empty()
+  }
+}
+
+// A large delivery that's only just cold enough warms the box almost as fast as a torn gasket does,
+// and a few seconds of the fans make up the difference. The rule for deliveries and the one for the
+// fans would each hold up that verdict alone, so this fails only if both are lost.
+test "a large delivery's last heat and a moment of the fans don't add up to a torn gasket" {
   var cooler = Cooler.new()
   cooler.set_fans(:on)
   cooler.run(2_231)
@@ -458,28 +499,6 @@ test "a defrost that times out after a spell on ON isn't blamed on a sound heate
   expect cooler.has_raised(:defrost_timeout) == (setting is :on)
 }
 
-test "after a spell on ON, a dead heater and its timeout get their full score" {
-  var cooler = with_faults([:dead_heater])
-  cooler.set_fans(:on)
-  cooler.run(hour)
-  cooler.request_defrost()
-  cooler.run(hour)
-  expect cooler.diagnose().first() is some(Finding { cause: :dead_heater, score: 100, .. })
-}
-
-test "a timeout doesn't count against a working heater, even if the fans have never run alone" {
-  var cooler = with_faults([:dead_heater])
-  cooler.set_fans(:on)
-  cooler.run(minute)
-  cooler.set_fans(:auto)
-  cooler.request_defrost()
-  cooler.run(hour)
-  cooler.repair_fault(:dead_heater)
-  cooler.request_defrost()
-  cooler.run(minute)
-  expect cooler.alarms.is_active(:defrost_timeout) and cooler.causes().is_empty()
-}
-
 test "however the setting changes as a fault comes and goes, no other cause is ever ranked first" (
   turns: [(Pause, FanSetting, Bool); 5],
 ) {
@@ -501,9 +520,17 @@ test "however the setting changes as a fault comes and goes, no other cause is e
 // Only food that's near the box's own temperature gets past the probe.
 type Cool = Int where 33 <= it <= 45
 
-// NOTES.md has an open question about a rare exception: 500 pounds at 33 °F, at just the wrong
-// time.
-test "whatever is delivered and whenever, the gasket is listed just if it's torn" (
+// README.md gives this limit: a very cold delivery that's too small to hold up the verdict can slow
+// a torn gasket's warm-up to a sound one's. On a frosty coil that takes some 350 pounds at 33 °F,
+// or 470 at 34 °F, of which the lesser part may be left from an earlier delivery.
+fn may_hide_gasket(pounds: Int, temperature: Int, settling_pounds: Int) -> Bool {
+  least_pounds = if temperature == 33 { 350 } else { 470 }
+  temperature <= 34
+    and least_pounds <= settling_pounds <= 500
+    and settling_pounds / 2 <= pounds <= settling_pounds
+}
+
+test "no cool delivery gets a sound gasket listed, and only a very cold one can hide a torn one" (
   deliveries: [(Pause, Pounds, Cool); 3],
 ) {
   is_torn = each(false, true)
@@ -512,11 +539,27 @@ test "whatever is delivered and whenever, the gasket is listed just if it's torn
   for (pause, pounds, temperature) in deliveries {
     cooler.run(pause)
     cooler.add_stock(pounds, temperature) catch NoSpace {} {}
-    for _ in 0..4 * hour / minute {
+    for minutes in 0..4 * hour / minute {
       cooler.run(minute)
-      expect cooler.causes().has("torn_gasket") == is_torn
+      settling_pounds = cooler.plant.room.settling_pounds()
+      may_be_hidden = minutes < 180 and may_hide_gasket(pounds, temperature, settling_pounds)
+      if not (is_torn and may_be_hidden) { expect cooler.causes().has("torn_gasket") == is_torn }
     }
   }
+}
+
+// The test above can draw this, which is why its exception reaches so far under 500 pounds.
+test "after a large delivery, even 400 pounds at 33 °F can hide a torn gasket for a while" {
+  var cooler = with_faults([:torn_gasket])
+  cooler.run(3_763)
+  cooler.add_stock(1_741, 37)
+  cooler.run(29_745)
+  cooler.add_stock(400, 33)
+  cooler.run(hour)
+  expect cooler.causes().is_empty()
+
+  cooler.run(hour)
+  expect cooler.causes() == ["torn_gasket"]
 }
 
 test "deliveries hold up the gasket's verdict only while they come to more than 500 pounds" {
