@@ -1,21 +1,21 @@
 # Walk-in cooler controller
 
-A simulated R-404A cold room whose coil gathers frost, and the controller that runs it. The controller
-meters refrigerant, rests the compressor between runs, and learns when to defrost. Over TCP, a mechanic
-can poll it, open its door, add warm stock, plant faults, and see whether the diagnosis finds them.
-A logbook keeps the last week, to be read afterwards.
+This server simulates a walk-in cooler, and the controller that runs it. It's for a mechanic who wants to
+try remote diagnosis before trusting it with a customer's food. Over TCP, the mechanic can poll the cooler,
+open its door, add warm stock and plant faults, and then see whether the diagnosis finds them.
+
+The cooler runs on R-404A, and its coil gathers frost. The controller meters the refrigerant, rests the
+compressor between runs, and learns when to defrost. A logbook keeps the last week, to be read afterwards.
 
 ## Running it
+
+Build the server, and start it with its clock stopped:
 
     stet release
     out/main --listen 127.0.0.1:9000 --speed 0
 
-`--speed` is the number of simulated seconds in a real one, from 0 to 3600, and is 1 by default. With 0,
-only `WAIT` moves the clock. There's no sign-in, so everyone who can reach the address shares one cooler,
-and may do anything to it. Nothing is saved. A restart gives a new cooler with new food, no warm minutes
-and an empty logbook.
-
-Connect with any client that sends lines. In bash:
+Any client that sends lines can talk to it. In another terminal, this bash script plants a refrigerant
+leak, lets a day pass, reads the gauges and asks for a diagnosis:
 
     exec 3<>/dev/tcp/127.0.0.1/9000
     printf 'PLANT low_refrigerant\nWAIT 1440\nGAUGES\nDIAGNOSE\n' >&3
@@ -31,17 +31,24 @@ That prints:
     cause=low_refrigerant score=100 seen=23:59:59 why=superheat 50.9 F at 25.6 psig, subcooling 1.0 F
     cause=restricted_drier score=35 seen=23:59:59 why=superheat 50.9 F at 25.6 psig, 0.0 F drop across the drier
 
+The diagnosis has ranked the leak first, from the readings alone.
+
+`--speed` is the number of simulated seconds in a real one, from 0 to 3600, and is 1 by default. With 0,
+only `WAIT` moves the clock. There's no sign-in, so everyone who can reach the address shares one cooler,
+and may do anything to it. Nothing is saved. A restart gives a new cooler with new food, no warm minutes
+and an empty logbook.
+
 ## The protocol
 
 A request is one line, in upper or lower case. A reply is `OK`, with any `name=value` pairs, or `OK n`
 followed by n lines, or `ERR` and a word. Temperatures are in °F, pressures in psig and weights in
 pounds. Times are `h:mm:ss` on the cooler's clock.
 
-| Request | What it does |
+| Request | What it shows or does |
 |-|-|
 | `STATUS` | The mode, the main temperatures, and what's switched on. `valve` is in percent, `defrost_in` is in the compressor's running time, and `ringing` counts unacknowledged alarms. `frost` is a look at the coil, which the controller doesn't get |
 | `GAUGES` | Pressures, line and air temperatures, superheat, subcooling and amps |
-| `DIAGNOSE` | When the gauges were last read in a steady run and when the gasket was last judged, or `never`, and then the likely causes, best first. A score out of 100 says how well the readings fit, and `why` takes the rest of its line |
+| `DIAGNOSE` | The likely causes of poor cooling, best first. See the diagnosis, below |
 | `DEFROSTS` | The latest 20 defrosts: how long each took, how it ended, and the interval learned from it |
 | `WARM` | All the minutes that any food has spent above 41 °F, and the latest warm spells |
 | `ALARMS` | The alarms that are active or unacknowledged: `food_warm`, `door_open`, `high_pressure`, `low_pressure` and `defrost_timeout` |
@@ -58,11 +65,27 @@ pounds. Times are `h:mm:ss` on the cooler's clock.
 | `FAULTS` | Shows what's planted |
 | `HELP` | Lists the requests |
 
-The modes are `idle`, `resting`, `cooling`, `defrosting`, `dripping`, `fan_delay`, `high_pressure` and
-`low_pressure`. Besides the faults, the diagnosis can name `iced_coil`, `door_open` and `warm_stock`.
+The errors are `usage`, `no_space` (for stock), `defrosting` and `not_raised` (for an alarm). After
+`unknown`, `too_long` (over 256 bytes) or `busy` (too many clients), the connection is closed.
 
-On `FANS ON`, a box that's cold enough shows `mode=idle compressor=off fans=on`. The fans still stop for a
-defrost, and wait after it until the compressor has chilled the coil.
+The modes are `idle`, `resting`, `cooling`, `defrosting`, `dripping`, `fan_delay`, `high_pressure` and
+`low_pressure`. On `FANS ON`, a box that's cold enough shows `mode=idle compressor=off fans=on`. The fans
+still stop for a defrost, and wait after it until the compressor has chilled the coil.
+
+## The alarms
+
+An alarm is listed from when its trouble begins until that has ended and somebody has acknowledged it. It
+rings until it's acknowledged.
+
+If `food_warm` is still active four hours after the `ACK` that silenced it, it rings again, and keeps its
+`raised`. An `ACK` that finds it already silent doesn't put that off. No other alarm repeats.
+
+## The diagnosis
+
+The first line of `DIAGNOSE` says when the gauges were last read in a steady run, and when the gasket was
+last judged. Either may be `never`. Each later line is a cause, which is one of the faults, `iced_coil`,
+`door_open` or `warm_stock`. Its score out of 100 says how well the readings fit, and `why` takes the rest
+of the line.
 
 The gasket is judged by how fast the box warms from 35 °F to 38 °F between two runs. `gasket_read` is when
 that last happened, whether it was found sound or torn, and is the `seen` of a listed `torn_gasket`. That
@@ -71,20 +94,15 @@ mended, since. These keep it from being judged:
 - The fans run in the off cycle. So it takes `AUTO` to find a torn gasket, or to clear a mended one.
 - The door is opened, or a defrost's heater runs, during the warm-up.
 - Any food reads above 37.2 °F.
-- More than 500 pounds of deliveries, in all, still count toward the limit on stock. A delivery counts until
-  it has reached the stored food's temperature, which can take a day.
+- More than 500 pounds of deliveries, in all, are still settling. A delivery is settling, and counts toward
+  the limit on stock, until it has reached the stored food's temperature. That can take a day.
 - The box never gets down to 35 °F, as when another fault spoils the cooling.
 
 A very cold delivery of 500 pounds, or just under, can hide a torn gasket for a while, since it slows the
 warm-up without keeping it from being judged. On a new server with `--speed 0`, send `PLANT torn_gasket`,
 `WAIT 253`, `STOCK 500 33` and `WAIT 60`. `DIAGNOSE` then lists no cause, and has `gasket_read=4:26:10`.
 After another `WAIT 120`, it lists `torn_gasket` again. With `STOCK 501 33`, that stays first throughout.
-
-If `food_warm` is still active four hours after the `ACK` that silenced it, it rings again, and keeps its
-`raised`. An `ACK` that finds it already silent doesn't put that off. No other alarm repeats.
-
-The errors are `usage`, `no_space` (for stock), `defrosting` and `not_raised` (for an alarm). After
-`unknown`, `too_long` (over 256 bytes) or `busy` (too many clients), the connection is closed.
+Some hours after a large delivery, as little as 400 pounds at 33 °F can hide it too.
 
 ## The logbook
 
@@ -113,11 +131,8 @@ Events are numbered from 1, and the latest 5,000 are kept. `EVENTS` lists them o
 
 ## What's proved
 
-These hold after any commands, with any faults, and whatever the sensors read. They share two gaps, which
-are only tested:
-- The proofs are about what the cooler does and records. They leave out reading a request, passing it to
-  the cooler, and writing and sending the reply, such as putting each number under the right name.
-- They take the readings as given. They leave out the physics, and rounding a reading to a tenth.
+These hold after any commands, with any faults, and whatever the sensors read. They're about what the cooler
+does and records, and they take its readings as given. All else is under "What's only tested", below.
 
 **The equipment.** The controller decides once a second from that second's readings, and the compressor,
 the fans and the heater are switched just as it decided.
@@ -148,9 +163,6 @@ the fans and the heater are switched just as it decided.
   under 15 lengthens it if it was scheduled. A mechanic's never lengthens it, and a short one never
   shortens it.
 
-It isn't proved that the interval keeps the coil clear, and it doesn't always. That the log keeps its older
-entries is only tested.
-
 **The food's record.**
 - The warm total is exactly the number of seconds in which the food's probe read above 41 °F, and that
   probe reads the warmest food in the box.
@@ -158,15 +170,10 @@ entries is only tested.
   `WAIT` changes the record at all, and an `ACK` changes nothing in the box either.
 - The `warm_minutes` of `STATUS` and `WARM` is that total, rounded up.
 
-That a delivery stays in the box until it has cooled, and the list of spells, are only tested.
-
 **The food's alarm.**
 - A listed `food_warm` is never silent for more than four hours at a stretch. The silence is timed from the
   `ACK` that began it, and no later one puts that off.
 - Neither that `ACK` nor the ringing again changes the warm total, which goes by the probe alone.
-
-That it's listed when the food is warm, that it doesn't repeat early, and that no other alarm repeats, are
-only tested.
 
 **The diagnosis.**
 - It never comes from knowing what was planted. Two coolers whose instruments have read the same, and
@@ -182,9 +189,6 @@ only tested.
   from a warm-up in which they were.
 - `gasket_read` is the time of that verdict, and so is the `seen` of a listed `torn_gasket`.
 
-It isn't proved that the diagnosis is right. That the gasket is ever judged, which other causes are found,
-and the scores are only tested.
-
 **The logbook.**
 - `TREND`'s periods run up to now with no gap or overlap, and go back as far as `rows` and the 168 hours
   allow. Each row's times, starts and extremes are exactly those of its own seconds, as the probes read
@@ -198,26 +202,42 @@ and the scores are only tested.
   have read the same, and that were given the same commands, give the same replies to `TREND` and
   `EVENTS`, whatever faults they have.
 
-A row's gauges and `cause`, and that each event is logged when it happens, are only tested, against polling
-every second. That the logbook's memory stops growing once it's full, and its speed, were measured by hand.
-
 ## What's checked as it runs
 
-That the simulation's numbers stay finite and fit their types. The proofs are about the seconds that
-finish. If one didn't, that request's connection would close or that tick of the clock would be lost, and
-its unfinished change to the cooler would be dropped. No test has seen that happen.
+The server checks that the simulation's numbers stay finite and fit their types. The proofs are about the
+seconds that finish. If one didn't, that request's connection would close or that tick of the clock would
+be lost, and its unfinished change to the cooler would be dropped. No test has seen that happen.
 
 ## What's only tested
 
-- The physics, and so the readings themselves. The model is a simple one. Its pressures are tested
-  against a chart, its currents against what's switched on, its pipes against what could warm or cool
-  them, and its faults against their usual symptoms, but it hasn't been compared with a real cooler.
-- That the valve holds the superheat, and that the learned interval settles.
-- That the diagnosis is right. Each fault alone is ranked first, and in the first hour of each of the
-  256 mixes of faults, a sound part never is. Nor is one while a single fault comes and goes. Its
-  thresholds suit this simulated unit only.
-- That the `FANS` setting gets no sound part ranked first: on `ON` with those mixes, as the setting
-  changes while a fault comes and goes, and on going back to `AUTO` within an off cycle or after days.
-- That a delivery leaves a torn gasket listed and a sound one not, but for the very cold one above.
-- The rest of the alarms, the real-time clock's pace, clients that act at once, shutting down, and the rest
-  of each reply.
+None of this is proved.
+
+**The server.** Tests cover reading a request, passing it to the cooler, and writing and sending the reply,
+with each number under the right name. They also cover the pace of the real-time clock, clients that act
+at once, and shutting down.
+
+**The physics.** The readings come from a simple model, and are rounded to a tenth. Its pressures are tested
+against a chart, its currents against what's switched on, its pipes against what could warm or cool them,
+and its faults against their usual symptoms. It hasn't been compared with a real cooler.
+
+**The valve and the defrosts.** Tests show that the valve holds the superheat, that the learned interval
+levels off, and that `DEFROSTS` keeps its older entries. The interval doesn't always keep the coil clear.
+
+**The food and the alarms.** Tests show that a delivery stays in the box until it has cooled, and that `WARM`
+lists the right spells. They show that each alarm is listed when its trouble comes, that `food_warm` doesn't
+repeat early, and that no other alarm repeats.
+
+**The diagnosis.** Whether it's right is only tested, and its thresholds suit this simulated unit alone. That
+covers the scores, which causes are found, and whether the gasket is ever judged.
+- Each fault alone is ranked first, on either `FANS` setting, though the gasket needs `AUTO`.
+- A sound part is never ranked first in the first hour of any of the 256 mixes of faults, on either setting.
+- Nor is one while a single fault comes and goes, however the setting changes, or on going back to `AUTO`
+  within an off cycle or after days.
+- A delivery leaves a sound gasket unlisted. It leaves a torn one listed, unless it's a very cold one of
+  the kind described above.
+
+**The logbook.** A row's gauges and `cause`, and that each event is logged when it happens, are tested
+against polling every second. Its speed, and that its memory stops growing once it's full, were only
+measured by hand.
+
+To run the proofs, use `stet prove`. To run the tests, use `stet test --scripts`.
