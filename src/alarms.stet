@@ -29,10 +29,6 @@ pub type Alarms { pub readonly raised: List<Raised> = [], door_open_seconds: Int
 
 pub fn Alarms.new() -> Alarms { Alarms {} }
 
-pub fn Alarms.is_active(self, alarm: Alarm) -> Bool {
-  @raised.any(raised => raised.alarm == alarm and raised.is_active)
-}
-
 // The alarms that haven't been acknowledged, in the order in which they're listed.
 pub fn Alarms.ringing(self) -> List<Alarm> {
   @raised.filter(raised => raised.acknowledged_at is none).map(raised => raised.alarm)

@@ -85,7 +85,7 @@ pub fn run(edit cooler: Cooler, command: Command) -> Text {
 }
 
 // The parts of the cooler that some command but WAIT may change.
-type Part = plant | controller | alarms | events
+spec type Part = plant | controller | alarms | events
 
 spec fn differ_only_in(before: Cooler, after: Cooler, parts: [Part]) -> Bool {
   (parts.has(:plant) or identical(after.plant, before.plant))

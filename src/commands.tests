@@ -3,7 +3,7 @@
 import ./alarms { Alarm }
 import ./controller { FanSetting }
 import ./faults { Fault, Faults }
-import ./helpers { each_mix_of_faults }
+import ./helpers { each_mix_of_faults, is_alarm_active }
 import ./signals { Outputs, Sensors }
 import ./units { Reading }
 
@@ -127,7 +127,7 @@ test "the rules hold through two weeks of ice and one more fault" {
 // ## How long an alarm stays quiet
 
 fn is_quiet(cooler: Cooler, alarm: Alarm) -> Bool {
-  cooler.alarms.is_active(alarm) and not cooler.alarms.ringing().has(alarm)
+  is_alarm_active(cooler.alarms, alarm) and not cooler.alarms.ringing().has(alarm)
 }
 
 type LongWait = Int where 1 <= it <= 300
@@ -149,7 +149,7 @@ test "whatever the mechanic does, warm food is quiet for just four hours, and th
       was_door_quiet = is_quiet(cooler, :door_open)
       cooler.run(1)
 
-      should_be_quiet = 0 < quiet_seconds < 4 * 3_600 and cooler.alarms.is_active(:food_warm)
+      should_be_quiet = 0 < quiet_seconds < 4 * 3_600 and is_alarm_active(cooler.alarms, :food_warm)
       expect is_quiet(cooler, :food_warm) == should_be_quiet
       if not should_be_quiet { quiet_seconds = 0 }
       if was_door_quiet { expect not cooler.alarms.ringing().has(:door_open) }

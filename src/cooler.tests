@@ -1,7 +1,7 @@
 // These tests run the controller against the simulated plant. They change it by the cooler's own
 // methods, as a command does, and only reach into it for what no command can do.
 import ./faults { Fault }
-import ./helpers { each_mix_of_faults }
+import ./helpers { each_mix_of_faults, is_alarm_active }
 
 const minute = 60
 const hour = 3_600
@@ -240,7 +240,7 @@ test "the food's alarm repeats only if its trouble outlasts the four hours, and 
   cooler.add_stock(10, 70)
   var unheeded = copy cooler
   unheeded.run(30 * minute)
-  while unheeded.alarms.is_active(:food_warm) { unheeded.step() }
+  while is_alarm_active(unheeded.alarms, :food_warm) { unheeded.step() }
 
   seconds_past = each(0, 1)
   cooler.run(unheeded.seconds - 4 * hour - seconds_past)
@@ -249,7 +249,7 @@ test "the food's alarm repeats only if its trouble outlasts the four hours, and 
   events = cooler.events.latest().map(logged => logged.event)
   expect events.count(event => event is :alarm_repeated(_)) == seconds_past
   expect cooler.has_raised(:food_warm) == (seconds_past == 1)
-  expect not cooler.alarms.is_active(:food_warm) and cooler.warmth == unheeded.warmth
+  expect not is_alarm_active(cooler.alarms, :food_warm) and cooler.warmth == unheeded.warmth
 }
 
 test "a pressure switch raises only its own alarm" {
@@ -392,7 +392,7 @@ test "a mended heater is cleared as soon as it draws current, while its timeout'
   cooler.repair_fault(:dead_heater)
   cooler.request_defrost()
   cooler.run(minute)
-  expect cooler.alarms.is_active(:defrost_timeout) and cooler.causes().is_empty()
+  expect is_alarm_active(cooler.alarms, :defrost_timeout) and cooler.causes().is_empty()
 }
 
 test "mending a fan while the compressor runs doesn't put the blame on its coil" {

@@ -1,3 +1,4 @@
+import ./alarms { Alarm, Alarms }
 import ./faults { Fault }
 import ./signals { Sensors }
 
@@ -22,3 +23,7 @@ pub const running = Sensors {
 
 // A test that calls this runs 256 times: with and without each of the eight faults.
 pub fn each_mix_of_faults() -> List<Fault> { Fault.all.filter(_ => each(false, true)) }
+
+pub fn is_alarm_active(listed: Alarms, alarm: Alarm) -> Bool {
+  listed.raised.any(raised => raised.alarm == alarm and raised.is_active)
+}
